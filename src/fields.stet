@@ -1,0 +1,91 @@
+// Reads the words within one line of a log. README.md describes the format.
+import ./dictionaries { Channel, Meaning, State }
+import ./exact { Number }
+import ./records { Value }
+import ./times { Time }
+
+// What's wrong with a line, in words for the operator.
+pub data Problem { message: Text }
+
+pub fn problem(message: Str) -> Problem { Problem { message } }
+
+const name_bytes =
+  ascii_set_where(byte => byte is 'a'..='z' | 'A'..='Z' | '0'..='9' | '_' | '-' | '.')
+
+// A name can't be mistaken for the marks that a table uses, such as ? and stale:.
+pub fn read_name(word: Str) -> Text {
+  if word.is_empty() or word.starts_with("-") or word.skip(0, name_bytes) < word.size {
+    fail problem("'{word}' isn't a name: use letters, digits, _ and ., or - after the first")
+  }
+
+  word
+}
+
+pub fn read_pair(word: Str) -> (Str, Str) {
+  (key, some(value)) = word.cut('=') else fail problem("expected NAME=VALUE, but found '{word}'")
+  (key, value)
+}
+
+pub fn read_time(word: Str) -> Time {
+  Time.read(word) else fail problem("'{word}' isn't a time such as 2027-01-07T10:00:00.250Z")
+}
+
+pub fn read_raw(word: Str) -> Int {
+  word.to_int() else fail problem("'{word}' isn't a whole number that fits in 64 bits")
+}
+
+// Reads a value in a refresh that was made at `now`: RAW, RAW@LOST_AT or ?.
+pub fn read_value(word: Str, now: Time) -> Value {
+  claim if succeeds and result is :stale(_, lost_at) { lost_at <= now }
+
+  if word == "?" { return :unknown }
+  (raw, some(stamp)) = word.cut('@') else return :current(read_raw(word))
+  lost_at = read_time(stamp)
+  if lost_at > now {
+    fail problem("'{word}' is stale since a time that's later than its line")
+  }
+
+  :stale(read_raw(raw), lost_at)
+}
+
+fn read_number(word: Str) -> Number {
+  Number.read(word) else fail problem("'{word}' isn't a decimal number such as -0.25")
+}
+
+fn read_unit(word: Str) -> Text {
+  if word.chars.any(char => char.is_unsafe_to_print()) { fail problem("the unit can't be printed") }
+  word
+}
+
+// Reads what follows a channel's name: scale=, offset= and unit=, or else RAW=STATE for each state.
+pub fn read_channel(name: Str, settings: [Str]) -> Channel {
+  var scale: Number? = none, offset: Number? = none, unit: Text? = none
+  var states = Map<Int, State>()
+  for setting in settings {
+    (key, value) = read_pair(setting)
+    match key {
+      "scale" if scale is none => scale = read_number(value)
+      "offset" if offset is none => offset = read_number(value)
+      "unit" if unit is none => unit = read_unit(value)
+      "scale" | "offset" | "unit" => fail problem("{key} is given twice")
+      else => {
+        raw = key.to_int()
+          else fail problem("'{key}' isn't scale, offset, unit or a state's number")
+        if states.has(raw) { fail problem("state {raw} is given twice") }
+        states[raw] = State { raw, name: read_name(value) }
+      }
+    }
+  }
+
+  if 0 < states.size < settings.size {
+    fail problem("a channel with states can't have a scale, an offset or a unit")
+  }
+
+  meaning: Meaning = if states.is_empty() {
+    :scaled(scale else Number.whole(1), offset else Number.whole(0), unit else "")
+  } else {
+    :states(states.values())
+  }
+
+  Channel { name: read_name(name), meaning }
+}
