@@ -1,0 +1,143 @@
+// Reads a whole log from its text. README.md describes the format.
+import ./dictionaries { Dictionary }
+import ./fields { problem }
+import ./records { Event, Log, Record, Snapshot, Value }
+import ./times { Time }
+
+pub data Damaged { line: Int, message: Text }
+
+// A dictionary, and the position of each of its channels by name.
+type Definition { dictionary: Frozen<Dictionary>, positions: Map<Text, Size> = Map() }
+
+type Reader {
+  log: Log = Log.new(),
+  definitions: Map<Text, Frozen<Definition>> = Map(),
+  draft: Definition? = none,  // the dictionary whose channel lines are being read
+  in_force: Frozen<Definition>? = none,
+}
+
+pub fn read(bytes: [u8]) -> Log {
+  var reader = Reader {}, rest = bytes.strip_prefix("\u{feff}") else bytes, number = 0
+  while not rest.is_empty() {
+    number += 1
+
+    // A line that was cut short could still be read, with 12 in place of 1234.
+    (line, some(after)) = rest.cut('\n') else fail Damaged {
+      line: number,
+      message: "the line has no ending, so it may have been cut short",
+    }
+
+    reader.add_line(line.strip_suffix("\r") else line) catch e {
+      fail Damaged { line: number, message: e.message }
+    }
+
+    rest = after
+  }
+
+  take reader.log
+}
+
+fn Reader.add_line(edit self, line: [u8]) {
+  text = line.utf8() else fail problem("the line isn't UTF-8")
+
+  // A stray carriage return could hide a record inside a comment.
+  if line.any(byte => byte < ' ' and byte != '\t') {
+    fail problem("the line has a control character")
+  }
+
+  words = text.words().list()
+  if words.is_empty() or words[0].starts_with("#") { return }
+  if words[0] != "channel" { @finish_draft() }
+
+  match words {
+    ["dictionary", name] => @begin_dictionary(name)
+    ["dictionary", ..] => fail problem("expected 'dictionary NAME'")
+    ["channel", name, ..] => @add_channel(name, words[2..])
+    ["channel"] => fail problem("expected 'channel NAME'")
+    else => @add_record(fields.read_time(words[0]), words[1..])
+  }
+}
+
+fn Reader.begin_dictionary(edit self, name: Str) {
+  if @definitions.has(name) { fail problem("dictionary {name} is already defined") }
+  dictionary = Dictionary { name: fields.read_name(name), channels: [] }
+  @draft = Definition { dictionary: Frozen.of(dictionary) }
+}
+
+fn Reader.add_channel(edit self, name: Str, settings: [Str]) {
+  edit draft = @draft else fail problem("a channel has to follow its dictionary's line")
+  if draft.positions.has(name) { fail problem("channel {name} is already defined") }
+
+  channel = fields.read_channel(name, settings)
+  draft.positions[name] = draft.dictionary.channels.size
+  draft.dictionary.edit_value(dictionary => dictionary.channels.push(channel))
+}
+
+fn Reader.finish_draft(edit self) {
+  draft = @draft.take() else return
+  name = copy draft.dictionary.name
+  @definitions[name] = Frozen.of(draft)
+}
+
+fn Reader.add_record(edit self, time: Time, words: [Str]) {
+  match words {
+    ["change", _, ..] => {
+      definition = @in_force else fail problem("no dictionary is in force: switch or refresh first")
+      for (channel, value) in definition.assignments(words[1..]) {
+        add(edit @log, time, :change(channel, fields.read_raw(value)))
+      }
+    }
+    ["refresh", "-"] => {
+      @in_force = none
+      add(edit @log, time, :refresh(Snapshot {}))
+    }
+    ["refresh", name, ..] if not name.has('=') => {
+      definition = @put_in_force(name)
+      add(edit @log, time, :refresh(definition.snapshot(time, words[2..])))
+    }
+    ["switch", name] => {
+      definition = @put_in_force(name)
+      add(edit @log, time, :switch(definition.dictionary))
+    }
+    ["loss"] => add(edit @log, time, :loss)
+    ["end"] => {
+      @in_force = none
+      add(edit @log, time, :end)
+    }
+    else => fail problem(
+      "expected 'change NAME=RAW...', 'refresh DICTIONARY NAME=RAW...', 'switch DICTIONARY', 'loss' or 'end' after the time"
+    )
+  }
+}
+
+fn add(edit log: Log, time: Time, take event: Event) {
+  if not log.add(Record { time, event }) {
+    fail problem("the time is earlier than the record before")
+  }
+}
+
+fn Reader.put_in_force(edit self, name: Str) -> Frozen<Definition> {
+  @in_force = @definitions.get(name)
+  @in_force else fail problem("no dictionary named '{name}' is defined above this line")
+}
+
+// Reads NAME=VALUE words as each channel's position and the text of its value.
+fn Definition.assignments(self, words: [Str]) -> List<(Size, Str)> {
+  var seen = Set<Size>(), assignments = List<(Size, Str)>()
+  for word in words {
+    (name, value) = fields.read_pair(word)
+    channel = @positions.get(name)
+      else fail problem("dictionary {@dictionary.name} has no channel '{name}'")
+    if seen.has(channel) { fail problem("{name} is given twice") }
+    seen.add(channel)
+    assignments.push((channel, value))
+  }
+
+  assignments
+}
+
+fn Definition.snapshot(self, time: Time, words: [Str]) -> Snapshot {
+  var values = List.filled(@dictionary.channels.size, Value.unknown)
+  for (channel, value) in @assignments(words) { values[channel] = fields.read_value(value, time) }
+  Snapshot { dictionary: @dictionary, values }
+}

@@ -1,0 +1,87 @@
+const header = "dictionary v1\nchannel a\nchannel b 0=off 1=on\n"
+const t1 = "1970-01-01T00:00:00.000001Z"
+const t2 = "1970-01-01T00:00:00.000002Z"
+
+fn events(text: Str) -> List<Event> { read(text).records.map(record => record.event) }
+
+// The lines start at line 4.
+fn refusal(lines: Str) -> Text {
+  _ = read("{header}{lines}\n") catch e { return "{e.line}: {e.message}" }
+  "accepted"
+}
+
+test "each kind of record is read" {
+  text = """
+    {header}
+    # A comment
+    {t1} switch v1
+    {t1} change b=1 a=-5
+    {t2} loss
+    {t2} refresh v1 b=1@{t1}
+    {t2} refresh -
+    {t2} end
+
+    """
+  log = read(text)
+  :switch(dictionary) = log.records[0].event else panic("a switch comes first")
+  expect dictionary.channels.map(channel => channel.show(1)) == ["1", "on"]
+  expect log.records.map(record => Int(record.time)) == [1, 1, 1, 2, 2, 2, 2]
+
+  refreshed = Snapshot { dictionary, values: [:unknown, :stale(1, 1)] }
+  expected: List<Event> = [
+    :change(1, 1),
+    :change(0, -5),
+    :loss,
+    :refresh(refreshed),
+    :refresh(Snapshot {}),
+    :end,
+  ]
+  expect events(text)[1..] == expected
+}
+
+test "a byte-order mark, CR LF, tabs and indents make no difference" {
+  expect events("\u{feff}dictionary v1\r\n  channel a\r\n{t1}\trefresh  v1 a=1 \r\n")
+    == events("dictionary v1\nchannel a\n{t1} refresh v1 a=1\n")
+  expect events("").is_empty()
+}
+
+test "a name is looked up in the dictionary that's in force" {
+  text = "{header}{t1} switch v1\ndictionary v2\nchannel b\n{t1} change b=1\n{t2} refresh v2\n{t2} change b=1\n"
+  expect events(text)[1] == :change(1, 1) and events(text)[3] == :change(0, 1)
+}
+
+test "a damaged record is refused, with its line" {
+  expect refusal("{t2} loss\n{t1} loss") == "5: the time is earlier than the record before"
+  expect refusal("noon loss") == "4: 'noon' isn't a time such as 2027-01-07T10:00:00.250Z"
+  expect refusal("{t1} switch v2") == "4: no dictionary named 'v2' is defined above this line"
+  expect refusal("{t1} refresh v1 c=1") == "4: dictionary v1 has no channel 'c'"
+  expect refusal("{t1} refresh v1 a=1 a=2") == "4: a is given twice"
+  expect refusal("{t1} switch v1\n{t1} change a=?")
+    == "5: '?' isn't a whole number that fits in 64 bits"
+  expect refusal("# note\r{t1} loss") == "4: the line has a control character"
+  expect read([0xff, '\n']) fails Damaged { line: 1, message: "the line isn't UTF-8" }
+}
+
+test "a record of no known shape is refused" {
+  shape = each("", "lost", "loss a", "change", "refresh", "refresh a=1", "switch v1 a=1", "end 1")
+  expect refusal("{t1} {shape}").starts_with("4: expected 'change NAME=RAW...'")
+}
+
+test "a change needs a dictionary" {
+  before = each("loss", "end", "refresh -")
+  start = if before == "loss" { "loss" } else { "switch v1" }
+  expect refusal("{t1} {start}\n{t1} {before}\n{t1} change a=1")
+    == "6: no dictionary is in force: switch or refresh first"
+}
+
+test "a dictionary can't be changed once it's defined" {
+  expect refusal("dictionary v1") == "4: dictionary v1 is already defined"
+  expect refusal("channel a") == "4: channel a is already defined"
+  expect refusal("{t1} switch v1\nchannel c") == "5: a channel has to follow its dictionary's line"
+  expect refusal("dictionary") == "4: expected 'dictionary NAME'"
+  expect refusal("channel") == "4: expected 'channel NAME'"
+}
+
+test "a last line that may have been cut short is refused" {
+  expect read("{header}{t1} refresh v1 a=12") fails Damaged { line: 4, .. }
+}
