@@ -35,5 +35,7 @@ fn is_finer_than_microseconds(timestamp: Str) -> Bool {
   digit_count > 6 and rest.bytes[6..digit_count].any(digit => digit != '0')
 }
 
+pub fn Time.earliest() -> Time { Time(earliest_micros) }
+
 // Returns none if that's outside the years 0 to 9999.
 pub fn Time.plus(self, duration: Duration) -> Time? { Time.of(Int(self) + duration.micros()) }
