@@ -15,17 +15,23 @@ type Command =
 Command is cli.Cli
 
 data TableOptions {
-  at: List<Time>,  // show this time (may be repeated)
-  step: Step?,     // show regular times, such as every 500ms
-  from: Time?,     // start here, and not at the first record
-  to: Time?,       // stop here, and not at the last record
+  at: List<Time>,        // show this time (may be repeated)
+  step: Step?,           // show regular times, such as every 500ms
+  from: Time?,           // start here, and not at the first record
+  to: Time?,             // stop here, and not at the last record
+  channels: List<Text>,  // show only this channel (may be repeated)
+  csv: Bool,             // print CSV, with a row for each channel at each time
 }
   where at.is_empty() or (step is none and from is none and to is none),
     "--at can't be used with --every, --from or --to",
     from is not some(first) or first <= (to else first), "--from is later than --to"
 
 TableOptions is cli.Cli {
-  at as "--at TIME", step as "--every DURATION", from as "--from TIME", to as "--to TIME"
+  at as "--at TIME",
+  step as "--every DURATION",
+  from as "--from TIME",
+  to as "--to TIME",
+  channels as "--channel NAME"
 }
 
 fn TableOptions.schedule(self) -> Schedule {
@@ -48,9 +54,17 @@ fn load(file: cli.FileOrDash) -> records.Log {
   }
 }
 
+fn print_table(log: records.Log, options: TableOptions, add: fn([u8]) fails io.Error) {
+  if options.csv {
+    report.write_csv(log, options.schedule(), options.channels, add)
+  } else {
+    report.write_text(log, options.schedule(), options.channels, add)
+  }
+}
+
 fn run(command: Command, add: fn([u8]) fails io.Error) {
   match command {
-    :table(file, options) => report.write_text(load(file), options.schedule(), add)
+    :table(file, options) => print_table(load(file), options, add)
   }
 }
 

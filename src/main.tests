@@ -57,6 +57,47 @@ test "a long table repeats its headings, and loses no row" with scenarios {
   })
 }
 
+test "chosen channels come in the order given, and are unknown if a dictionary lacks them"
+    with scenarios {
+  with_tool(() => {
+    times = "--at 2027-01-07T10:00:30Z --at 2027-01-07T10:00:00Z"
+    expect output("table arm.log {times} --channel grip --channel shoulder") == """
+      dictionary coarse
+      time                      grip  shoulder[deg]
+      2027-01-07T10:00:00.000Z     ?          12.00
+
+      dictionary fine
+      time                          grip  shoulder[deg]
+      2027-01-07T10:00:30.000Z  captured         14.125
+
+      """
+  })
+}
+
+// The writer for spreadsheets quotes the rest of a row from a minus sign on.
+test "CSV keeps stale values out of the value column" with scenarios {
+  with_tool(() => {
+    times = "--at 2027-01-07T09:00:00Z --at 2027-01-07T10:00:15Z --at 2027-01-07T10:00:22Z"
+    expect output("table arm.log --csv {times}") == """
+      time,dictionary,channel,unit,status,value,last_value,lost_at
+      2027-01-07T09:00:00.000Z,,,,unknown,,,
+      2027-01-07T10:00:15.000Z,coarse,shoulder,deg,current,14.10,,
+      2027-01-07T10:00:15.000Z,coarse,elbow,deg,stale,,"-45.25","2027-01-07T10:00:07.000Z"
+      2027-01-07T10:00:15.000Z,coarse,brake,,stale,,released,2027-01-07T10:00:07.000Z
+      2027-01-07T10:00:22.000Z,fine,shoulder,deg,unknown,,,
+      2027-01-07T10:00:22.000Z,fine,grip,,unknown,,,
+
+      """
+  })
+}
+
+test "a unit can't break a CSV row or run as a formula" with scenarios {
+  with_tool(() => {
+    input = "dictionary d\nchannel a unit==1,2\n2027-01-07T10:00:00Z refresh d a=1\n"
+    expect output("table - --csv", input).contains(`"'=1,2"`)
+  })
+}
+
 test "a damaged log prints nothing but its fault" with scenarios {
   with_tool(() => {
     input = "2027-01-07T10:00:01Z loss\n2027-01-07T10:00:00Z loss\n"
