@@ -1,5 +1,7 @@
 // These tests run the real main on a simulated machine.
+import csv
 import server/scenarios { CommandResult, run_command, start_command }
+import ./model { Model, Steps, stamp }
 
 const maneuver: [u8] = embed "../examples/maneuver.log"
 
@@ -96,6 +98,18 @@ test "a unit can't break a CSV row or run as a formula" with scenarios {
     input = "dictionary d\nchannel a unit==1,2\n2027-01-07T10:00:00Z refresh d a=1\n"
     expect output("table - --csv", input).contains(`"'=1,2"`)
   })
+}
+
+// Compares the cells for each second from `first` to `last`. The model doesn't say which are
+// quoted.
+fn expect_table(log: Str, model: Model, first: Int, last: Int) {
+  printed = output("table - --csv --every 1s --from {stamp(first)} --to {stamp(last)}", log)
+  expect csv.rows(printed, ',') == csv.rows(model.csv(first, last), ',')
+}
+
+test "a table matches the model" (steps: Steps) with scenarios {
+  model = Model.new(steps)
+  with_tool(() => expect_table(model.text(), model, 0, 59))
 }
 
 test "a damaged log prints nothing but its fault" with scenarios {
