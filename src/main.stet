@@ -2,15 +2,18 @@
 import cli
 import io
 import system
+import ./cut
 import ./reader
 import ./records
 import ./report
 import ./schedule { Bounds, Schedule, Step }
 import ./times { Time }
+import ./writer
 
 // Replays change-only arm telemetry. LOG is a file, or - for standard input.
 type Command =
   | table(log: cli.FileOrDash, TableOptions)  // print snapshots, by default at each record's time
+  | cut(log: cli.FileOrDash, Interval)        // print an interval as a log of its own
 
 Command is cli.Cli
 
@@ -40,6 +43,13 @@ fn TableOptions.schedule(self) -> Schedule {
   if @step is some(step) { :regular(step, bounds) } else { :each_record(bounds) }
 }
 
+data Interval {
+  from: Time,  // the first time in the interval
+  to: Time,    // the last time in the interval
+} where from <= to, "--from is later than --to"
+
+Interval is cli.Cli { from as "--from TIME", to as "--to TIME" }
+
 data Failure { exit_code: u8, message: Text }
 
 // The whole log is read first, so nothing is printed from one that turns out to be damaged.
@@ -65,6 +75,7 @@ fn print_table(log: records.Log, options: TableOptions, add: fn([u8]) fails io.E
 fn run(command: Command, add: fn([u8]) fails io.Error) {
   match command {
     :table(file, options) => print_table(load(file), options, add)
+    :cut(file, interval) => writer.write_all(cut.cut(load(file), interval.from, interval.to), add)
   }
 }
 

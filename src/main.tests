@@ -1,7 +1,7 @@
 // These tests run the real main on a simulated machine.
 import csv
 import server/scenarios { CommandResult, run_command, start_command }
-import ./model { Model, Steps, stamp }
+import ./model { Model, Second, Steps, stamp }
 
 const maneuver: [u8] = embed "../examples/maneuver.log"
 
@@ -112,6 +112,35 @@ test "a table matches the model" (steps: Steps) with scenarios {
   with_tool(() => expect_table(model.text(), model, 0, 59))
 }
 
+test "a cut that starts during a loss keeps what was stale" with scenarios {
+  with_tool(() => {
+    expect output("cut arm.log --from 2027-01-07T10:00:12Z --to 2027-01-07T10:00:18Z") == """
+      dictionary coarse
+        channel shoulder scale=0.01 offset=-180 unit=deg
+        channel elbow scale=0.01 offset=-180 unit=deg
+        channel brake 0=released 1=engaged
+      2027-01-07T10:00:12.000Z refresh coarse shoulder=19410 elbow=13475@2027-01-07T10:00:07.000Z brake=0@2027-01-07T10:00:07.000Z
+      2027-01-07T10:00:18.000Z refresh coarse shoulder=19410 elbow=13300 brake=0
+      2027-01-07T10:00:18.000001Z end
+
+      """
+  })
+}
+
+test "a cut matches the model inside its interval, and knows nothing outside" (
+  steps: Steps,
+  a: Second,
+  b: Second,
+) with scenarios {
+  (model, first, last) = (Model.new(steps), min(a, b), max(a, b))
+  with_tool(() => {
+    piece = output("cut - --from {stamp(first)} --to {stamp(last)}", model.text())
+    expect_table(piece, model, first, last)
+    if first > 0 { expect_table(piece, Model.new([]), 0, first - 1) }
+    if last < 59 { expect_table(piece, Model.new([]), last + 1, 59) }
+  })
+}
+
 test "a damaged log prints nothing but its fault" with scenarios {
   with_tool(() => {
     input = "2027-01-07T10:00:01Z loss\n2027-01-07T10:00:00Z loss\n"
@@ -126,6 +155,9 @@ test "a wrong command line is refused" with scenarios {
   with_tool(() => {
     (early, late) = ("2027-01-07T10:00:00Z", "2027-01-07T10:00:01Z")
     expect usage_error("table missing") == "armlog: \"missing\": no such file or folder\n"
+    expect usage_error("cut arm.log --from {early}").contains("--to is needed")
+    expect usage_error("cut arm.log --from {late} --to {early}")
+      .contains("--from is later than --to")
     expect usage_error("table arm.log --at noon").contains("must be a time such as")
     expect usage_error("table arm.log --every 0s").contains("has to be at least 1us")
     expect usage_error("table arm.log --at {early} --every 1s").contains("--at can't be used with")

@@ -51,7 +51,8 @@ fn play(records: [Record], start: Size, time: Time, edit snapshot: Snapshot) -> 
   next
 }
 
-proof fn same_records_are_due(records: [Record], count: Int, time: Time, later: Time) {
+// If just the first `count` records are due at `time`, they give its snapshot at any later time.
+pub proof fn same_records_are_due(records: [Record], count: Int, time: Time, later: Time) {
   require 0 <= count <= records.size and time <= later
   require every i in 0..records.size { (i < count) == (records[i].time <= time) }
   claim snapshot_at(records, time) == snapshot_at(records[..count], later)

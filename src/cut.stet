@@ -1,0 +1,59 @@
+// Cuts an interval out of a log.
+import ./records { Log, Record, Snapshot, is_in_order, snapshot_at }
+import ./replay { Replay, same_records_are_due }
+import ./times { Time }
+
+// Both `from` and `to` are inside the interval.
+pub fn cut(log: Log, from: Time, to: Time) -> List<Record> {
+  require from <= to
+
+  claim is_in_order(result)
+  claim result.size > 0 and result[0].time == from and result[0].event is :refresh(_)
+  claim every time: Time {
+    if from <= time <= to { snapshot_at(result, time) == snapshot_at(log.records, time) }
+  }
+
+  // The cut can't tell of a later loss, so it must not go on showing its last values.
+  claim every time: Time {
+    if time < from or time > to { snapshot_at(result, time) == Snapshot {} }
+  }
+
+  start = Replay.new(log, from)
+  var kept: List<Record> = [Record { time: from, event: :refresh(start.snapshot) }]
+  var next = start.played
+  prove every time: Time {
+    if time >= from {
+      snapshot_at(log.records[..next], time) == snapshot_at(log.records, from)
+    }
+  } by {
+    same_records_are_due(log.records, next, from, time)
+  }
+
+  while next < log.records.size and log.records[next].time <= to {
+    invariant every time: Time {
+      if time >= from {
+        snapshot_at(kept, time) == snapshot_at(log.records[..next], time)
+      }
+    }
+
+    kept.push(log.records[next])
+    next += 1
+  }
+
+  prove every time: Time {
+    if time <= to {
+      snapshot_at(log.records[..next], time) == snapshot_at(log.records, time)
+    }
+  } by {
+    later_records_are_ignored(log.records, next, time)
+  }
+
+  if to.plus(1us) is some(after) { kept.push(Record { time: after, event: :end }) }
+  kept
+}
+
+proof fn later_records_are_ignored(records: [Record], count: Int, time: Time) {
+  require 0 <= count <= records.size
+  require every i in count..records.size { records[i].time > time }
+  claim snapshot_at(records[..count], time) == snapshot_at(records, time)
+}
