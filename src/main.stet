@@ -6,14 +6,15 @@ import ./cut
 import ./reader
 import ./records
 import ./report
-import ./schedule { Bounds, Schedule, Step }
+import ./schedule { Bounds, Schedule, Step, each_snapshot }
 import ./times { Time }
-import ./writer
+import ./writer { Writer }
 
 // Replays change-only arm telemetry. LOG is a file, or - for standard input.
 type Command =
   | table(log: cli.FileOrDash, TableOptions)  // print snapshots, by default at each record's time
-  | cut(log: cli.FileOrDash, Interval)        // print an interval as a log of its own
+  | expand(log: cli.FileOrDash)  // print the log as a full refresh for each record's time
+  | cut(log: cli.FileOrDash, Interval)  // print an interval as a log of its own
 
 Command is cli.Cli
 
@@ -72,9 +73,19 @@ fn print_table(log: records.Log, options: TableOptions, add: fn([u8]) fails io.E
   }
 }
 
+fn print_expanded(log: records.Log, add: fn([u8]) fails io.Error) {
+  var output = Writer.new()
+  each_snapshot(log, :each_record(Bounds {}), (time, snapshot) => {
+    add(output.write(records.Record { time, event: :refresh(snapshot) }))
+  })
+
+  add(output.finish())
+}
+
 fn run(command: Command, add: fn([u8]) fails io.Error) {
   match command {
     :table(file, options) => print_table(load(file), options, add)
+    :expand(file) => print_expanded(load(file), add)
     :cut(file, interval) => writer.write_all(cut.cut(load(file), interval.from, interval.to), add)
   }
 }

@@ -141,6 +141,28 @@ test "a cut matches the model inside its interval, and knows nothing outside" (
   })
 }
 
+test "an expanded log gives every channel on every line" with scenarios {
+  with_tool(() => {
+    lines = output("expand arm.log").lines().filter(line => line.starts_with("2027"))
+    expect lines.map(line => line.replace("2027-01-07T10:00:", "")).join("\n") == """
+      00.000Z refresh coarse shoulder=19200 elbow=13500 brake=1
+      02.000Z refresh coarse shoulder=19200 elbow=13500 brake=0
+      04.000Z refresh coarse shoulder=19250 elbow=13475 brake=0
+      07.000Z refresh coarse shoulder=19250@07.000Z elbow=13475@07.000Z brake=0@07.000Z
+      12.000Z refresh coarse shoulder=19410 elbow=13475@07.000Z brake=0@07.000Z
+      18.000Z refresh coarse shoulder=19410 elbow=13300 brake=0
+      22.000Z refresh fine shoulder=? grip=?
+      24.000Z refresh fine shoulder=14125 grip=?
+      30.000Z refresh fine shoulder=14125 grip=2
+      """
+  })
+}
+
+test "an expanded log matches the model" (steps: Steps) with scenarios {
+  model = Model.new(steps)
+  with_tool(() => expect_table(output("expand -", model.text()), model, 0, 59))
+}
+
 test "a damaged log prints nothing but its fault" with scenarios {
   with_tool(() => {
     input = "2027-01-07T10:00:01Z loss\n2027-01-07T10:00:00Z loss\n"
