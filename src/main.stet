@@ -3,6 +3,7 @@ import cli
 import io
 import system
 import ./cut
+import ./pack
 import ./reader
 import ./records
 import ./report
@@ -14,6 +15,7 @@ import ./writer { Writer }
 type Command =
   | table(log: cli.FileOrDash, TableOptions)  // print snapshots, by default at each record's time
   | expand(log: cli.FileOrDash)  // print the log as a full refresh for each record's time
+  | pack(log: cli.FileOrDash)  // print the log with only what changes
   | cut(log: cli.FileOrDash, Interval)  // print an interval as a log of its own
 
 Command is cli.Cli
@@ -86,6 +88,7 @@ fn run(command: Command, add: fn([u8]) fails io.Error) {
   match command {
     :table(file, options) => print_table(load(file), options, add)
     :expand(file) => print_expanded(load(file), add)
+    :pack(file) => writer.write_all(pack.pack(load(file)), add)
     :cut(file, interval) => writer.write_all(cut.cut(load(file), interval.from, interval.to), add)
   }
 }

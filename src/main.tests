@@ -163,6 +163,34 @@ test "an expanded log matches the model" (steps: Steps) with scenarios {
   with_tool(() => expect_table(output("expand -", model.text()), model, 0, 59))
 }
 
+test "packing an expanded log finds its changes, losses and switches again" with scenarios {
+  with_tool(() => {
+    packed = output("pack -", output("expand arm.log"))
+    expect packed.lines().filter(line => line.starts_with("2027")).join("\n") == """
+      2027-01-07T10:00:00.000Z refresh coarse shoulder=19200 elbow=13500 brake=1
+      2027-01-07T10:00:02.000Z change brake=0
+      2027-01-07T10:00:04.000Z change shoulder=19250 elbow=13475
+      2027-01-07T10:00:07.000Z loss
+      2027-01-07T10:00:12.000Z change shoulder=19410
+      2027-01-07T10:00:18.000Z change elbow=13300 brake=0
+      2027-01-07T10:00:22.000Z switch fine
+      2027-01-07T10:00:24.000Z change shoulder=14125
+      2027-01-07T10:00:30.000Z change grip=2
+      """
+  })
+}
+
+test "a packed log matches the model, and can't be packed further" (steps: Steps, is_expanded: Bool)
+    with scenarios {
+  model = Model.new(steps)
+  with_tool(() => {
+    packed =
+      output("pack -", if is_expanded { output("expand -", model.text()) } else { model.text() })
+    expect_table(packed, model, 0, 59)
+    expect output("pack -", packed) == packed
+  })
+}
+
 test "a damaged log prints nothing but its fault" with scenarios {
   with_tool(() => {
     input = "2027-01-07T10:00:01Z loss\n2027-01-07T10:00:00Z loss\n"
