@@ -7,6 +7,8 @@ pub data State { raw: Int, name: Text }
 
 pub type Meaning = scaled(scale: Number, offset: Number, unit: Text) | states(List<State>)
 
+pub fn Dictionary.has(self, name: Str) -> Bool { @channels.any(channel => channel.name == name) }
+
 // Returns what an operator should see for this raw number, without the unit.
 pub fn Channel.show(self, raw: Int) -> Text {
   match @meaning {

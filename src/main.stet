@@ -9,6 +9,7 @@ import ./records
 import ./report
 import ./schedule { Bounds, Schedule, Step, each_snapshot }
 import ./times { Time }
+import ./warnings
 import ./writer { Writer }
 
 // Replays change-only arm telemetry. LOG is a file, or - for standard input.
@@ -68,6 +69,10 @@ fn load(file: cli.FileOrDash) -> records.Log {
 }
 
 fn print_table(log: records.Log, options: TableOptions, add: fn([u8]) fails io.Error) {
+  for warning in warnings.for_table(log, options.schedule(), options.channels) {
+    Log.line("armlog: warning: {system.unquoted_line(warning)}")
+  }
+
   if options.csv {
     report.write_csv(log, options.schedule(), options.channels, add)
   } else {

@@ -100,11 +100,23 @@ test "a unit can't break a CSV row or run as a formula" with scenarios {
   })
 }
 
+// A table warns if it runs past the last record of a log that has no end.
+fn expected_warning(log: Str, last: Int) -> Text {
+  lines = log.lines()
+  line = lines.last() else return ""
+  (time, _) = line.cut(' ')
+  is_open = time.starts_with("2027") and not line.ends_with(" end") and not line.ends_with(" -")
+  if not is_open or time >= stamp(last) { return "" }
+  "armlog: warning: the log stops at {time}, so later rows assume that nothing changed\n"
+}
+
 // Compares the cells for each second from `first` to `last`. The model doesn't say which are
 // quoted.
 fn expect_table(log: Str, model: Model, first: Int, last: Int) {
-  printed = output("table - --csv --every 1s --from {stamp(first)} --to {stamp(last)}", log)
-  expect csv.rows(printed, ',') == csv.rows(model.csv(first, last), ',')
+  result =
+    run_command("table - --csv --every 1s --from {stamp(first)} --to {stamp(last)}", input: log)
+  expect result.exit_code == 0 and result.stderr == expected_warning(log, last)
+  expect csv.rows(result.stdout, ',') == csv.rows(model.csv(first, last), ',')
 }
 
 test "a table matches the model" (steps: Steps) with scenarios {
@@ -188,6 +200,26 @@ test "a packed log matches the model, and can't be packed further" (steps: Steps
       output("pack -", if is_expanded { output("expand -", model.text()) } else { model.text() })
     expect_table(packed, model, 0, 59)
     expect output("pack -", packed) == packed
+  })
+}
+
+test "a table warns of a channel that may be mistyped, and of times after the log stops"
+    with scenarios {
+  with_tool(() => {
+    expect run_command("table arm.log --at 2027-01-07T11:00:00Z --channel grip --channel grp")
+      == CommandResult {
+        stdout: """
+          dictionary fine
+          time                          grip  grp
+          2027-01-07T11:00:00.000Z  captured    ?
+
+          """,
+        stderr: """
+          armlog: warning: no dictionary that the log uses has a channel 'grp'
+          armlog: warning: the log stops at 2027-01-07T10:00:30.000Z, so later rows assume that nothing changed
+
+          """,
+      }
   })
 }
 

@@ -41,4 +41,13 @@ fn Schedule.each_time<E>(self, log: Log, visit: fn(Time) fails E) {
   }
 }
 
+// Returns none if the log's own records decide where the table stops.
+pub fn Schedule.latest_requested(self) -> Time? {
+  match self {
+    :at(times) => times.max()
+    :regular(_, bounds) => bounds.to
+    :each_record(_) => none
+  }
+}
+
 fn Bounds.contains(self, time: Time) -> Bool { (@from else time) <= time <= (@to else time) }
