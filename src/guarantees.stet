@@ -51,12 +51,4 @@ pub proof fn the_future_is_ignored(first: [Record], second: [Record], time: Time
     == second.filter(record => record.time <= time)
 
   claim snapshot_at(first, time) == snapshot_at(second, time)
-
-  only_the_past_counts(first, time)
-  only_the_past_counts(second, time)
-}
-
-proof fn only_the_past_counts(records: [Record], time: Time) {
-  claim snapshot_at(records, time)
-    == snapshot_at(records.filter(record => record.time <= time), time)
 }

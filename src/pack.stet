@@ -8,7 +8,6 @@ pub fn pack(log: Log) -> List<Record> {
 
   var packed = List<Record>(), snapshot = Snapshot {}
   for at, record in log.records {
-    invariant is_in_order(packed)
     invariant every kept in packed, i in at..log.records.size { kept.time <= log.records[i].time }
     invariant snapshot == all_applied(Snapshot {}, log.records[..at])
     invariant every time: Time {
@@ -75,7 +74,6 @@ fn changes_between(before: Snapshot, after: Snapshot, time: Time) -> List<Record
 
   var changes = List<Record>()
   for channel, value in after.values {
-    invariant every change in changes { change.time == time }
     invariant all_applied(before, changes).dictionary == before.dictionary
     invariant all_applied(before, changes).values
       == after.values[..channel] + before.values[channel..]

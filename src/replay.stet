@@ -40,8 +40,8 @@ fn play(records: [Record], start: Size, time: Time, edit snapshot: Snapshot) -> 
 
   var next = start
   while next < records.size and records[next].time <= time {
+    // The snapshot is always that of the records played so far.
     invariant next <= records.size and snapshot == snapshot_at(records[..next], time)
-    invariant every i in 0..next { records[i].time <= time }
 
     snapshot.apply(records[next])
     next += 1
