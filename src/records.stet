@@ -38,12 +38,9 @@ pub fn Log.add(edit self, take record: Record) -> Bool {
   true
 }
 
-// A value that's already stale keeps the time of the loss that made it so.
-pub fn Value.after_loss(self, time: Time) -> Value {
-  match self {
-    :current(raw) => :stale(raw, time)
-    :stale(_, _) | :unknown => self
-  }
+// Only a value that was current takes this loss's time.
+pub spec fn lost(value: Value, time: Time) -> Value {
+  if value is :current(raw) { :stale(raw, time) } else { value }
 }
 
 // What one record makes of the snapshot before it.
@@ -55,10 +52,7 @@ pub spec fn applied(before: Snapshot, record: Record) -> Snapshot {
       before
     }
     :refresh(snapshot) => snapshot
-    :loss => Snapshot {
-      ..before,
-      values: before.values.map(value => value.after_loss(record.time)),
-    }
+    :loss => Snapshot { ..before, values: before.values.map(value => lost(value, record.time)) }
     :switch(dictionary) => Snapshot {
       dictionary,
       values: dictionary.channels.map(_ => Value.unknown),
@@ -87,5 +81,12 @@ pub fn Snapshot.apply(edit self, record: Record) {
       values: dictionary.channels.map(_ => Value.unknown),
     }
     :end => self = Snapshot {}
+  }
+}
+
+fn Value.after_loss(self, time: Time) -> Value {
+  match self {
+    :current(raw) => :stale(raw, time)
+    :stale(_, _) | :unknown => self
   }
 }
