@@ -17,3 +17,26 @@
 4. Expanding or packing a log changes no snapshot, and that includes what's stale or unknown.
 5. A value is shown exactly, by the dictionary that it was sent under and never by another.
 6. A damaged log is refused, with the line at fault. No line is skipped, since it might be a loss.
+
+## Other rules
+- Rows come in time order, once each, however `--at` lists them. `--at` can't be mixed with `--every`,
+  `--from` or `--to`.
+- `--every` counts from `--from`, or else from the first record, and stops at `--to` or the last record.
+  A step is rounded down to whole microseconds. If no time is in range, there are no rows.
+- A text table repeats its headings when the dictionary changes, and every 100 rows.
+- A scaled value has as many decimal places as its scale or its offset, whichever has more.
+- A raw number that has no state name is shown as `undefined(7)`.
+- A `--channel` that the dictionary in force lacks is unknown. If no dictionary that the log uses has it,
+  there's a warning on standard error, and not an error, so that a cut prints the same table.
+- Asking for a time after the last record of a log that has no `end` also gives a warning.
+- In CSV, a time with no channels still has one row, and text that a spreadsheet would run gets a `'`.
+- A leap second (`:60`), or a time finer than a microsecond, is refused and not rounded.
+- A line is refused if it names a channel twice, has a control character other than a tab, or gives a
+  value as stale since a time later than its own.
+- A second loss doesn't change the time since which a value has been stale.
+- Switching to the dictionary that's already in force still makes every channel unknown.
+- `expand`, `pack` and `cut` keep snapshots and not text: comments and unused dictionaries are dropped,
+  and times are written in UTC.
+- `pack` keeps every loss, switch and end. It replaces a refresh with the changes, loss, switch or end
+  that have the same effect, where it finds them, so a packed log has fewer points to recover from.
+- A loss while nothing is current changes no snapshot, so it can't be seen in an expanded log.

@@ -22,11 +22,11 @@ type Command =
 Command is cli.Cli
 
 data TableOptions {
-  at: List<Time>,        // show this time (may be repeated)
+  at: List<Time>,        // show this time
   step: Step?,           // show regular times, such as every 500ms
   from: Time?,           // start here, and not at the first record
   to: Time?,             // stop here, and not at the last record
-  channels: List<Text>,  // show only this channel (may be repeated)
+  channels: List<Text>,  // show only this channel
   csv: Bool,             // print CSV, with a row for each channel at each time
 }
   where at.is_empty() or (step is none and from is none and to is none),
