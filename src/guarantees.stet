@@ -7,6 +7,13 @@ spec fn is_current(snapshot: Snapshot, channel: Int, raw: Int) -> Bool {
   0 <= channel < snapshot.values.size and snapshot.values[channel] is :current(held) and held == raw
 }
 
+spec fn is_stale(snapshot: Snapshot, channel: Int, raw: Int, lost_at: Time) -> Bool {
+  0 <= channel < snapshot.values.size
+    and snapshot.values[channel] is :stale(held, since)
+    and held == raw
+    and since == lost_at
+}
+
 // Whether the record itself gives this as the channel's current value.
 spec fn reports(record: Record, channel: Int, raw: Int) -> Bool {
   match record.event {
@@ -14,6 +21,25 @@ spec fn reports(record: Record, channel: Int, raw: Int) -> Bool {
     :refresh(snapshot) => is_current(snapshot, channel, raw)
     :loss | :switch(_) | :end => false
   }
+}
+
+// Whether no record after this one, up to `time`, reports the channel or starts afresh.
+spec fn is_last_word(records: [Record], at: Int, time: Time, channel: Int) -> Bool {
+  0 <= at < records.size and records[at].time <= time and every i in at + 1..records.size {
+    records[i].time > time
+      or records[i].event is :loss
+      or (records[i].event is :change(other, _) and other != channel)
+  }
+}
+
+spec fn is_loss_by(record: Record, time: Time) -> Bool {
+  record.event is :loss and record.time <= time
+}
+
+spec fn is_first_loss_after(records: [Record], report: Int, loss: Int, time: Time) -> Bool {
+  0 <= report < loss < records.size
+    and is_loss_by(records[loss], time)
+    and every i in report + 1..loss { not is_loss_by(records[i], time) }
 }
 
 // A value that's current after a loss, a switch or an end was reported since then.
@@ -43,6 +69,110 @@ pub proof fn a_report_holds(records: [Record], report: Int, time: Time, channel:
   }
 
   claim is_current(snapshot_at(records, time), channel, raw)
+}
+
+// A current value is the last one reported, and there's been no loss since.
+pub proof fn a_current_value_is_the_last_reported(
+  records: [Record],
+  time: Time,
+  channel: Int,
+  raw: Int,
+) {
+  require is_current(snapshot_at(records, time), channel, raw)
+
+  claim any report in 0..records.size {
+    is_last_word(records, report, time, channel)
+      and reports(records[report], channel, raw)
+      and every i in report + 1..records.size { not is_loss_by(records[i], time) }
+  }
+}
+
+// A stale value is the last one reported, and has the time of the first loss after that report. If
+// the report was a refresh that gave it as stale already, it has the time that the refresh gave.
+pub proof fn a_stale_value_is_the_last_reported(
+  records: [Record],
+  time: Time,
+  channel: Int,
+  raw: Int,
+  lost_at: Time,
+) {
+  require is_stale(snapshot_at(records, time), channel, raw, lost_at)
+
+  claim any report in 0..records.size {
+    is_last_word(records, report, time, channel)
+      and if reports(records[report], channel, raw) {
+        any loss in report + 1..records.size {
+          is_first_loss_after(records, report, loss, time) and records[loss].time == lost_at
+        }
+      } else {
+        records[report].event is :refresh(given) and is_stale(given, channel, raw, lost_at)
+      }
+  }
+
+  if records.last() is some(last) {
+    earlier = records[..records.size - 1]
+    if is_stale(snapshot_at(earlier, time), channel, raw, lost_at) {
+      a_stale_value_is_the_last_reported(earlier, time, channel, raw, lost_at)
+    }
+
+    if is_current(snapshot_at(earlier, time), channel, raw) {
+      a_current_value_is_the_last_reported(earlier, time, channel, raw)
+      prove every report in 0..earlier.size {
+        if is_loss_by(last, time)
+            and every i in report + 1..earlier.size { not is_loss_by(earlier[i], time) } {
+          is_first_loss_after(records, report, earlier.size, time)
+        }
+      }
+    }
+
+    prove every report in 0..earlier.size, loss in 0..earlier.size {
+      if is_first_loss_after(earlier, report, loss, time) {
+        is_first_loss_after(records, report, loss, time)
+      }
+    }
+  }
+}
+
+// A loss withholds nothing either: the last value reported is still there, as stale.
+pub proof fn a_loss_keeps_the_last_report(
+  records: [Record],
+  report: Int,
+  loss: Int,
+  time: Time,
+  channel: Int,
+  raw: Int,
+) {
+  require is_last_word(records, report, time, channel),
+    is_first_loss_after(records, report, loss, time)
+  require reports(records[report], channel, raw)
+  require channel < snapshot_at(records, time).values.size
+
+  claim is_stale(snapshot_at(records, time), channel, raw, records[loss].time)
+
+  earlier = records[..records.size - 1]
+  if loss == earlier.size {
+    a_report_holds(earlier, report, time, channel, raw)
+  } else {
+    a_loss_keeps_the_last_report(earlier, report, loss, time, channel, raw)
+  }
+}
+
+// The dictionary in force is the one that a channel's last report was sent under. So, by the lemmas
+// above, a value that's current or stale is never paired with another dictionary.
+pub proof fn a_value_keeps_its_dictionary(
+  records: [Record],
+  report: Int,
+  time: Time,
+  channel: Int,
+) {
+  require is_last_word(records, report, time, channel)
+
+  claim snapshot_at(records, time).dictionary == match records[report].event {
+    :refresh(given) => given.dictionary
+    :switch(dictionary) => some(dictionary)
+    :end => none
+    :change(_, _) | :loss => snapshot_at(records[..report], time).dictionary
+  }
 }
 
 // Two logs that agree up to a time have the same snapshot then, whatever comes later in either.
