@@ -31,8 +31,9 @@
 - Asking for a time after the last record of a log that has no `end` also gives a warning.
 - In CSV, a time with no channels still has one row, and text that a spreadsheet would run gets a `'`.
 - A leap second (`:60`), or a time finer than a microsecond, is refused and not rounded.
-- A line is refused if it names a channel twice, has a control character other than a tab, or gives a
-  value as stale since a time later than its own.
+- A line is refused if it names a channel twice, or gives a value as stale since a time later than its own.
+- Any line, even a comment, is refused if it has a control character other than a tab, or one of
+  Unicode's line and paragraph separators.
 - A second loss doesn't change the time since which a value has been stale.
 - Switching to the dictionary that's already in force still makes every channel unknown.
 - `expand`, `pack` and `cut` keep snapshots and not text: comments and unused dictionaries are dropped,

@@ -40,8 +40,8 @@ pub fn read(bytes: [u8]) -> Log {
 fn Reader.add_line(edit self, line: [u8]) {
   text = line.utf8() else fail problem("the line isn't UTF-8")
 
-  // A stray carriage return could hide a record inside a comment.
-  if line.any(byte => byte < ' ' and byte != '\t') {
+  // Most lines are plain ASCII, and testing their bytes is faster.
+  if line.any(byte => byte < ' ' or byte > '~') and text.chars.any(char => is_forbidden(char)) {
     fail problem("the line has a control character")
   }
 
@@ -56,6 +56,12 @@ fn Reader.add_line(edit self, line: [u8]) {
     ["channel"] => fail problem("expected 'channel NAME'")
     else => @add_record(fields.read_time(words[0]), words[1..])
   }
+}
+
+// The control characters but tab, and Unicode's line and paragraph separators. Several of them end
+// a line in other programs, so one could hide a record inside a comment.
+fn is_forbidden(char: Char) -> Bool {
+  (char < ' ' and char != '\t') or char is '\u{7f}'..='\u{9f}' | '\u{2028}' | '\u{2029}'
 }
 
 fn Reader.begin_dictionary(edit self, name: Str) {

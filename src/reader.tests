@@ -62,6 +62,15 @@ test "a damaged record is refused, with its line" {
   expect read([0xff, '\n']) fails Damaged { line: 1, message: "the line isn't UTF-8" }
 }
 
+test "nothing that an editor may show as a line break can hide a loss in a comment" {
+  char = each("\u{b}", "\u{c}", "\u{7f}", "\u{80}", "\u{85}", "\u{9f}", "\u{2028}", "\u{2029}")
+  expect refusal("# note{char}{t1} loss") == "4: the line has a control character"
+}
+
+test "a comment can be in any language" {
+  expect refusal("# ~\u{a0}é … локоть 肘 \u{200f}מרפק") == "accepted"
+}
+
 test "a record of no known shape is refused" {
   shape = each("", "lost", "loss a", "change", "refresh", "refresh a=1", "switch v1 a=1", "end 1")
   expect refusal("{t1} {shape}").starts_with("4: expected 'change NAME=RAW...'")
