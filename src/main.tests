@@ -1,7 +1,9 @@
 // These tests run the real main on a simulated machine.
 import csv
+import time
 import server/scenarios { CommandResult, run_command, start_command }
-import ./model { Model, Second, Steps, stamp }
+import ./model { Model, stamp }
+import ./sketches { Gap, Pick, Sketch, last_micro, pick, times_around }
 
 const maneuver: [u8] = embed "../examples/maneuver.log"
 
@@ -102,26 +104,54 @@ test "a unit can't break a CSV row or run as a formula" with scenarios {
 
 // A table warns if it runs past the last record of a log that has no end.
 fn expected_warning(log: Str, last: Int) -> Text {
-  lines = log.lines()
-  line = lines.last() else return ""
-  (time, _) = line.cut(' ')
-  is_open = time.starts_with("2027") and not line.ends_with(" end") and not line.ends_with(" -")
-  if not is_open or time >= stamp(last) { return "" }
-  "armlog: warning: the log stops at {time}, so later rows assume that nothing changed\n"
+  lines = log.lines().map(line => line.words().list())
+  words =
+    lines.last_where(words => words.size > 1 and time.parse(words[0]) is not none) else return ""
+  stop = (time.parse(words[0]) else panic("that's a time")).micros()
+  if words[1..] == ["end"] or words[1..] == ["refresh", "-"] or stop >= last { return "" }
+  "armlog: warning: the log stops at {stamp(stop)}, so later rows assume that nothing changed\n"
 }
 
-// Compares the cells for each second from `first` to `last`. The model doesn't say which are
-// quoted.
-fn expect_table(log: Str, model: Model, first: Int, last: Int) {
-  result =
-    run_command("table - --csv --every 1s --from {stamp(first)} --to {stamp(last)}", input: log)
+fn at_each(times: [Int]) -> Text { times.map(time => " --at {stamp(time)}").join("") }
+
+// Compares the cells at these times, which are in order. The model doesn't say which are quoted.
+fn expect_table(log: Str, model: Model, times: [Int]) {
+  last = times.last() else return
+  result = run_command("table - --csv{at_each(times)}", input: log)
   expect result.exit_code == 0 and result.stderr == expected_warning(log, last)
-  expect csv.rows(result.stdout, ',') == csv.rows(model.csv(first, last), ',')
+  expect csv.rows(result.stdout, ',') == model.csv_rows(times)
 }
 
-test "a table matches the model" (steps: Steps) with scenarios {
-  model = Model.new(steps)
-  with_tool(() => expect_table(model.text(), model, 0, 59))
+// Compares the whole of a log with the model, around the times of both.
+fn expect_log(log: Str, model: Model) {
+  expect_table(log, model, times_around(model.record_times() + times_in(log)))
+}
+
+fn times_in(log: Str) -> List<Int> {
+  log.words().filter_map(word => time.parse(word).map(moment => moment.micros()))
+}
+
+// Returns a time at or near a record, or else at either end of all time.
+fn time_near(model: Model, choice: Pick, gap: Gap) -> Int {
+  min(pick(times_around(model.record_times()), choice) + gap.micros(), last_micro)
+}
+
+test "a table matches the model" (sketch: Sketch) with scenarios {
+  with_tool(() => expect_log(sketch.text(), sketch.model()))
+}
+
+test "a table at regular times matches the model" (sketch: Sketch, start: Pick, gap: Gap)
+    with scenarios {
+  (model, step) = (sketch.model(), max(gap.micros(), 1))
+  first = time_near(model, start, :same_time)
+  last = min(first + 60 * step - 1, last_micro)
+  times = List.filled_by(60, i => first + i * step).filter(time => time <= last)
+  with_tool(() => {
+    bounds = "--from {stamp(first)} --to {stamp(last)}"
+    result = run_command("table - --csv --every {step}us {bounds}", input: sketch.text())
+    expect result.exit_code == 0 and result.stderr == expected_warning(sketch.text(), last)
+    expect csv.rows(result.stdout, ',') == model.csv_rows(times)
+  })
 }
 
 test "a cut that starts during a loss keeps what was stale" with scenarios {
@@ -140,16 +170,17 @@ test "a cut that starts during a loss keeps what was stale" with scenarios {
 }
 
 test "a cut matches the model inside its interval, and knows nothing outside" (
-  steps: Steps,
-  a: Second,
-  b: Second,
+  sketch: Sketch,
+  ends: [(Pick, Gap); 2],
 ) with scenarios {
-  (model, first, last) = (Model.new(steps), min(a, b), max(a, b))
+  model = sketch.model()
+  (a, b) = (time_near(model, ends[0].0, ends[0].1), time_near(model, ends[1].0, ends[1].1))
+  (first, last) = (min(a, b), max(a, b))
   with_tool(() => {
-    piece = output("cut - --from {stamp(first)} --to {stamp(last)}", model.text())
-    expect_table(piece, model, first, last)
-    if first > 0 { expect_table(piece, Model.new([]), 0, first - 1) }
-    if last < 59 { expect_table(piece, Model.new([]), last + 1, 59) }
+    piece = output("cut - --from {stamp(first)} --to {stamp(last)}", sketch.text())
+    times = times_around(model.record_times() + times_in(piece) + [first, last])
+    expect_table(piece, model, times.filter(time => first <= time <= last))
+    expect_table(piece, Model {}, times.filter(time => time < first or time > last))
   })
 }
 
@@ -170,9 +201,8 @@ test "an expanded log gives every channel on every line" with scenarios {
   })
 }
 
-test "an expanded log matches the model" (steps: Steps) with scenarios {
-  model = Model.new(steps)
-  with_tool(() => expect_table(output("expand -", model.text()), model, 0, 59))
+test "an expanded log matches the model" (sketch: Sketch) with scenarios {
+  with_tool(() => expect_log(output("expand -", sketch.text()), sketch.model()))
 }
 
 test "packing an expanded log finds its changes, losses and switches again" with scenarios {
@@ -192,13 +222,14 @@ test "packing an expanded log finds its changes, losses and switches again" with
   })
 }
 
-test "a packed log matches the model, and can't be packed further" (steps: Steps, is_expanded: Bool)
-    with scenarios {
-  model = Model.new(steps)
+test "a packed log matches the model, and can't be packed further" (
+  sketch: Sketch,
+  is_expanded: Bool,
+) with scenarios {
   with_tool(() => {
     packed =
-      output("pack -", if is_expanded { output("expand -", model.text()) } else { model.text() })
-    expect_table(packed, model, 0, 59)
+      output("pack -", if is_expanded { output("expand -", sketch.text()) } else { sketch.text() })
+    expect_log(packed, sketch.model())
     expect output("pack -", packed) == packed
   })
 }

@@ -1,106 +1,63 @@
-// Generated logs, and a slow model of what they mean. The model follows README.md, looks backward
-// from each time where the program plays forward, and calls none of the program's code.
+// A slow model of what a log means. It follows README.md, looks backward from each time where the
+// program plays forward, and calls none of the program's code. Times are microseconds since 1970.
+import decimal
+import time
 
-// There are few of everything, so that steps often meet.
-pub type Raw = Int where -1 <= it <= 2
-pub type Second = Int where 0 <= it <= 59
-pub type Name = a | b | c
-pub type Book = one | two
-pub type Entry = omitted | unknown | current(Raw) | stale(Raw)
+// These keep raw × scale + offset within an i128.
+pub type Places = Int where 0 <= it <= 9
+pub data Amount { units: i32, places: Places }
+
+pub type Meaning = scaled(scale: Amount?, offset: Amount?, unit: Text) | states(List<(Int, Text)>)
+
+pub data Channel { name: Text, meaning: Meaning }
+pub data Book { name: Text, channels: List<Channel> }
+pub type Entry = unknown | current(raw: Int) | stale(raw: Int, lost_at: Int)
 
 pub type Line =
-  | change(Name, Raw)
-  | refresh(Book, Entry, Entry)
+  | change(List<(Text, Int)>)
+  | refresh(Book, List<(Text, Entry)>)
   | empty_refresh
   | loss
   | switch(Book)
   | end
 
-// A step that waits comes two seconds after the one before, so there are times between records.
-pub data Step { waits: Bool, line: Line }
-pub type Steps = List<Step> where it.size <= 28
+pub data Model { lines: List<(Int, Line)> = [] }
 
-// The two dictionaries share channel b, with another position and another meaning.
-const definitions = """
-  dictionary one
-  channel a scale=10 offset=100 unit=mm
-  channel b 0=off 1=on
-  dictionary two
-  channel b offset=5
-  channel c scale=1.0 offset=1
-
-  """
-
-fn Book.channels(self) -> [Name; 2] {
-  if self is :one { [:a, :b] } else { [:b, :c] }
+pub fn stamp(micros: Int) -> Text {
+  time.format(Moment.checked_from_micros(micros) else panic("that's a time"))
 }
 
-fn shown(book: Book, name: Name, raw: Int) -> Text {
-  match (book, name) {
-    (:one, :a) => "{raw * 10 + 100}"
-    (:one, _) => if raw == 0 { "off" } else if raw == 1 { "on" } else { "undefined({raw})" }
-    (:two, :b) => "{raw + 5}"
-    (:two, _) => "{raw + 1}.0"
-  }
-}
+fn Amount.units_at(self, places: Int) -> i128 { i128(@units) * 10.pow(places - @places) }
 
-pub fn stamp(second: Int) -> Text { "2027-01-07T10:00:{second.zero_pad(2)}.000Z" }
-
-pub type Model { lines: List<(Int, Line)> }
-
-// A change that names no channel in force is left out. The reader's tests show that it's refused.
-pub fn Model.new(steps: [Step]) -> Model {
-  var model = Model { lines: [] }, second = 1
-  for step in steps {
-    if step.waits { second += 2 }
-    if step.line is :change(name, _)
-        and not (model.book_at(second) is some(book) and book.channels().has(name)) {
-      continue
+fn Channel.shown(self, raw: Int) -> Text {
+  match @meaning {
+    :scaled(given_scale, given_offset, _) => {
+      scale = given_scale else Amount { units: 1, places: 0 }
+      offset = given_offset else Amount { units: 0, places: 0 }
+      places = max(scale.places, offset.places)
+      decimal.text(scale.units_at(places) * raw + offset.units_at(places), places)
     }
-
-    model.lines.push((second, step.line))
-  }
-
-  model
-}
-
-pub fn Model.text(self) -> Text {
-  var text: Text = definitions
-  for (second, line) in @lines {
-    rest = match line {
-      :change(name, raw) => "change {name.name}={raw}"
-      :refresh(book, first, last) => {
-        names = book.channels()
-        "refresh {book.name} {word(names[0], first)} {word(names[1], last)}"
+    :states(states) => {
+      for (number, name) in states {
+        if number == raw { return name }
       }
-      :empty_refresh => "refresh -"
-      :loss => "loss"
-      :switch(book) => "switch {book.name}"
-      :end => "end"
+
+      "undefined({raw})"
     }
-
-    text.add("{stamp(second)} {rest}\n")
-  }
-
-  text
-}
-
-fn word(name: Name, entry: Entry) -> Text {
-  match entry {
-    :omitted => ""
-    :unknown => "{name.name}=?"
-    :current(raw) => "{name.name}={raw}"
-    :stale(raw) => "{name.name}={raw}@{stamp(0)}"
   }
 }
 
-fn Model.book_at(self, now: Int) -> Book? {
-  for (second, line) in @lines.reversed() {
-    if second > now { continue }
+fn Channel.unit(self) -> Text {
+  if @meaning is :scaled(_, _, unit) { unit } else { "" }
+}
+
+pub fn Model.book_at(self, now: Int) -> Book? {
+  for _, (time, line) in reverse @lines {
+    if time > now { continue }
     match line {
-      :refresh(book, _, _) | :switch(book) => return book
+      :refresh(book, _) | :switch(book) => return book
       :empty_refresh | :end => return none
-      :change(_, _) | :loss => {}
+      :change(_) | :loss => {}
     }
   }
 
@@ -108,46 +65,66 @@ fn Model.book_at(self, now: Int) -> Book? {
 }
 
 // Finds the channel's latest report, and the first loss that followed it.
-fn Model.status_at(self, now: Int, book: Book, name: Name) -> Text {
+fn Model.entry_at(self, now: Int, name: Str) -> Entry {
   var entry = Entry.unknown, lost_at: Int? = none
-  for (second, line) in @lines.reversed() {
-    if second > now { continue }
+  for _, (time, line) in reverse @lines {
+    if time > now { continue }
     match line {
-      :loss => lost_at = second
-      :change(changed, raw) => if changed == name {
+      :loss => lost_at = time
+      :change(raws) => if raws.first_where(each => each.0 == name) is some((_, raw)) {
         entry = :current(raw)
         break
       }
-      :refresh(_, first, last) => {
-        entry = if name == book.channels()[0] { first } else { last }
+      :refresh(_, entries) => {
+        if entries.first_where(each => each.0 == name) is some((_, given)) { entry = given }
         break
       }
       :switch(_) | :empty_refresh | :end => break
     }
   }
 
-  match (entry, lost_at) {
-    (:omitted | :unknown, _) => "unknown,,,"
-    (:current(raw), none) => "current,{shown(book, name, raw)},,"
-    (:current(raw), some(second)) => "stale,,{shown(book, name, raw)},{stamp(second)}"
-    (:stale(raw), _) => "stale,,{shown(book, name, raw)},{stamp(0)}"
-  }
+  if entry is :current(raw) and lost_at is some(time) { :stale(raw, time) } else { entry }
 }
 
-// The CSV table for each second from `first` to `last`.
-pub fn Model.csv(self, first: Int, last: Int) -> Text {
-  var text = "time,dictionary,channel,unit,status,value,last_value,lost_at\n"
-  for now in first..=last {
-    book = @book_at(now) else {
-      text.add("{stamp(now)},,,,unknown,,,\n")
-      continue
-    }
+// The channels that a table shows. One that the dictionary lacks is never reported, so it's
+// unknown.
+fn Model.columns_at(self, now: Int, wanted: [Text]) -> List<Channel> {
+  channels: List<Channel> = if @book_at(now) is some(book) { book.channels } else { [] }
+  if wanted.is_empty() { return channels }
+  wanted.map(name => {
+    channels.first_where(channel => channel.name == name)
+      else Channel { name, meaning: :states([]) }
+  })
+}
 
-    for name in book.channels() {
-      unit = if name is :a { "mm" } else { "" }
-      text.add("{stamp(now)},{book.name},{name.name},{unit},{@status_at(now, book, name)}\n")
+// The cells of the CSV table for these times.
+pub fn Model.csv_rows(self, times: [Int], wanted: [Text] = []) -> List<List<Text>> {
+  var rows: List<List<Text>> = [
+    ["time", "dictionary", "channel", "unit", "status", "value", "last_value", "lost_at"],
+  ]
+  for now in times {
+    start: List<Text> = [stamp(now), @book_at(now)?.name else ""]
+    columns = @columns_at(now, wanted)
+    if columns.is_empty() { rows.push(start + ["", "", "unknown", "", "", ""]) }
+    for channel in columns {
+      status: List<Text> = match @entry_at(now, channel.name) {
+        :unknown => ["unknown", "", "", ""]
+        :current(raw) => ["current", channel.shown(raw), "", ""]
+        :stale(raw, lost_at) => ["stale", "", channel.shown(raw), stamp(lost_at)]
+      }
+
+      // Of the generated text, a spreadsheet would run only an @ that follows a comma and a quote.
+      unit = channel.unit().replace(`,"@`, `,"'@`)
+      rows.push(start + [channel.name, unit] + status)
     }
   }
 
-  text
+  rows
+}
+
+// Each record's time, once.
+pub fn Model.record_times(self) -> List<Int> {
+  var times = @lines.map(line => line.0)
+  times.dedup()
+  times
 }

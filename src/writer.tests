@@ -1,5 +1,5 @@
-import ./model { Model, Steps }
 import ./reader
+import ./sketches { Sketch }
 
 fn written(records: [Record]) -> Text {
   var bytes = List<u8>()
@@ -7,8 +7,8 @@ fn written(records: [Record]) -> Text {
   bytes.into_text() else panic("a log is text")
 }
 
-test "what's written reads back as the same records" (steps: Steps) {
-  records = reader.read(Model.new(steps).text()).records
+test "what's written reads back as the same records" (sketch: Sketch) {
+  records = reader.read(sketch.text()).records
   expect reader.read(written(records)).records == records
 }
 
