@@ -3,7 +3,7 @@ import csv
 import time
 import server/scenarios { CommandResult, run_command, start_command }
 import ./model { Model, stamp }
-import ./sketches { Gap, Pick, Sketch, last_micro, pick, times_around }
+import ./sketches { Gap, Pick, Sketch, last_micro, names, pick, times_around }
 
 const maneuver: [u8] = embed "../examples/maneuver.log"
 
@@ -151,6 +151,32 @@ test "a table at regular times matches the model" (sketch: Sketch, start: Pick, 
     result = run_command("table - --csv --every {step}us {bounds}", input: sketch.text())
     expect result.exit_code == 0 and result.stderr == expected_warning(sketch.text(), last)
     expect csv.rows(result.stdout, ',') == model.csv_rows(times)
+  })
+}
+
+type Picks = List<Pick> where it.size <= 3
+
+test "a table of each record's time matches the model, as text and as CSV" (
+  sketch: Sketch,
+  channels: Picks,
+) with scenarios {
+  (model, wanted) = (sketch.model(), channels.map(choice => pick(names, choice)))
+  times = model.record_times()
+  used = model.lines.filter_map(((_, line)) => line.book()).flat_map(book => book.channels)
+  warnings = wanted
+    .filter(name => not used.any(channel => channel.name == name))
+    .map(name => "armlog: warning: no dictionary that the log uses has a channel '{name}'\n")
+
+  with_tool(() => {
+    arguments = "table -" + wanted.map(name => " --channel {name}").join("")
+    text = run_command(arguments, input: sketch.text())
+    expect text.exit_code == 0 and text.stderr == warnings.join("")
+    expect text.stdout.lines().map(line => line.words().map(word => "{word}"))
+      == model.text_rows(times, wanted)
+
+    sheet = run_command("{arguments} --csv", input: sketch.text())
+    expect sheet.exit_code == 0 and sheet.stderr == text.stderr
+    expect csv.rows(sheet.stdout, ',') == model.csv_rows(times, wanted)
   })
 }
 

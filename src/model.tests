@@ -51,6 +51,11 @@ fn Channel.unit(self) -> Text {
   if @meaning is :scaled(_, _, unit) { unit } else { "" }
 }
 
+// The dictionary that the line names.
+pub fn Line.book(self) -> Book? {
+  if self is :refresh(book, _) | :switch(book) { book } else { none }
+}
+
 pub fn Model.book_at(self, now: Int) -> Book? {
   for _, (time, line) in reverse @lines {
     if time > now { continue }
@@ -120,6 +125,33 @@ pub fn Model.csv_rows(self, times: [Int], wanted: [Text] = []) -> List<List<Text
   }
 
   rows
+}
+
+// The words on each line of the text table for these times, which have to fit on one page.
+pub fn Model.text_rows(self, times: [Int], wanted: [Text]) -> List<List<Text>> {
+  var rows = List<List<Text>>()
+  for i, now in times {
+    (book, columns) = (@book_at(now), @columns_at(now, wanted))
+    if i == 0 or book != @book_at(times[i - 1]) {
+      if i > 0 { rows.push([]) }
+      rows.push(if book is some(named) { ["dictionary", named.name] } else { ["no", "data"] })
+      rows.push(["time"] + columns.map(channel => channel.heading()))
+    }
+
+    rows.push(
+      [stamp(now)] + columns.map(channel => match @entry_at(now, channel.name) {
+        :unknown => "?"
+        :current(raw) => channel.shown(raw)
+        :stale(raw, _) => "stale:{channel.shown(raw)}"
+      })
+    )
+  }
+
+  rows
+}
+
+fn Channel.heading(self) -> Text {
+  if @unit().is_empty() { @name } else { "{@name}[{@unit()}]" }
 }
 
 // Each record's time, once.

@@ -140,7 +140,7 @@ pub fn Sketch.lines(self) -> List<Text> {
   }
 
   for i, (time, line) in @model().lines {
-    if line is :refresh(book, _) | :switch(book) { define(book, edit defined, edit lines) }
+    if line.book() is some(book) { define(book, edit defined, edit lines) }
 
     layout = @steps[i].layout
     remarks: List<Text> = ["", "", "", "\n", " \t\r\n", "#{stamp(time)} loss\n"]
