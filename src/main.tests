@@ -1,9 +1,10 @@
 // These tests run the real main on a simulated machine.
 import csv
 import time
-import server/scenarios { CommandResult, run_command, start_command }
+import server/scenarios { CommandResult, run_command, start_command, write_file }
+import ./damage { Damage, Fault, damaged }
 import ./model { Model, stamp }
-import ./sketches { Gap, Pick, Sketch, last_micro, names, pick, times_around }
+import ./sketches { Gap, Pick, Sketch, first_micro, last_micro, names, pick, times_around }
 
 const maneuver: [u8] = embed "../examples/maneuver.log"
 
@@ -286,6 +287,30 @@ test "a damaged log prints nothing but its fault" with scenarios {
     expect run_command("table -", input: input) == CommandResult {
       exit_code: 1,
       stderr: "armlog: standard input, line 2: the time is earlier than the record before\n",
+    }
+  })
+}
+
+// The times asked for come before the damage, which still mustn't be overlooked.
+test "every command refuses a damaged log, and names the file and the line" (
+  sketch: Sketch,
+  damage: Damage,
+  fault: Fault,
+) with scenarios {
+  log = damaged(sketch.lines(), damage, fault) else return
+  early = stamp(first_micro)
+  with_tool(() => {
+    write_file("bad.log", log.bytes)
+    for command in [
+      "table --at {early}",
+      "table --csv",
+      "expand",
+      "pack",
+      "cut --from {early} --to {early}",
+    ] {
+      result = run_command("{command} bad.log")
+      expect result.exit_code == 1 and result.stdout == ""
+      expect result.stderr.starts_with("armlog: bad.log, line {log.line}: ")
     }
   })
 }
