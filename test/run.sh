@@ -34,5 +34,14 @@ expect_text err 'damaged.log, line 1'
 expect_exit 2 "$PROGRAM" table missing
 expect_text err 'no such file or folder'
 
+# A cut that was only partly written could pass for a whole one, so the exit code has to tell.
+if [ -w /dev/full ]; then
+  cut_to_full_disk() {
+    "$PROGRAM" cut arm.log --from 2027-01-07T10:00:00Z --to 2027-01-07T10:00:01Z > /dev/full
+  }
+  expect_exit 3 cut_to_full_disk
+  expect_text err 'the output is incomplete'
+fi
+
 expect_exit 0 "$PROGRAM" --help
 expect_text out usage
