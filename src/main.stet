@@ -3,11 +3,12 @@ import cli
 import io
 import system
 import ./cut
+import ./expand { Expansion }
 import ./pack
 import ./reader
 import ./records
 import ./report
-import ./schedule { Bounds, Schedule, Step, each_snapshot }
+import ./schedule { Bounds, Schedule, Step }
 import ./times { Time }
 import ./warnings
 import ./writer { Writer }
@@ -81,11 +82,8 @@ fn print_table(log: records.Log, options: TableOptions, add: fn([u8]) fails io.E
 }
 
 fn print_expanded(log: records.Log, add: fn([u8]) fails io.Error) {
-  var output = Writer.new()
-  each_snapshot(log, :each_record(Bounds {}), (time, snapshot) => {
-    add(output.write(records.Record { time, event: :refresh(snapshot) }))
-  })
-
+  var expansion = Expansion.new(log), output = Writer.new()
+  while expansion.next() is some(record) { add(output.write(record)) }
   add(output.finish())
 }
 
