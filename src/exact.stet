@@ -3,7 +3,22 @@
 import big
 
 // The number is `units` divided by 10 to the power of `places`.
-pub type Number { units: big.Integer, places: Size }
+pub type Number { units: big.Integer, pub readonly places: Size }
+
+// The number times 10 to the power of `places`, which is at least its own.
+pub spec fn Number.shifted(self, places: Int) -> Int {
+  @units.value() * 10.power(max(places - @places, 0))
+}
+
+// Whether the text is `units` in decimal, with a point before its last `places` digits.
+pub spec fn spells(text: [u8], units: Int, places: Int) -> Bool {
+  if places <= 0 { return parsed_int(text) == units }
+  point = text.size - places - 1
+  point > 0
+    and '0' <= text[point - 1] <= '9'
+    and text[point] == '.'
+    and parsed_int(text[..point] + text[point + 1..]) == units
+}
 
 pub fn Number.whole(value: Int) -> Number {
   Number { units: big.Integer.from_int(value), places: 0 }
@@ -25,26 +40,73 @@ pub fn Number.read(text: Str) -> Number? {
 
 pub Number is Shown {
   fn text(self) -> Text {
-    var digits = @units.abs().decimal().pad_start(@places + 1, '0')
+    claim spells(result, @shifted(@places), @places)
+
+    unpadded = @units.abs().decimal()
+    prove unpadded == decimal(@units.value().abs())
+    proof one_char_each(unpadded)
+    var digits = unpadded.pad_start(@places + 1, '0')
+    spec padded = digits.bytes
+    prove padded == zero_padded(@units.value().abs(), @places + 1)
     if @places > 0 { digits.insert(digits.size - @places, ".") }
+
+    proof point_is_placed(@units.value(), @places, padded, digits)
     if @units.negative { "-{digits}" } else { digits }
   }
 }
 
+proof fn one_char_each(ascii: [u8]) {
+  require every byte in ascii { byte < 128 }
+  claim ascii.char_count() == ascii.size
+}
+
+proof fn point_is_placed(units: Int, places: Int, padded: [u8], digits: [u8]) {
+  require places >= 0, padded == zero_padded(units.abs(), places + 1)
+  require digits
+    == if places == 0 {
+      padded
+    } else {
+      padded[..padded.size - places] + "." + padded[padded.size - places..]
+    }
+
+  claim spells(if units < 0 { "-" + digits } else { digits }, units, places)
+
+  width = places + 1 + Int(units < 0)
+  text = if units < 0 { "-" + digits } else { digits }
+  int_reads_back(units, width)
+  prove zero_padded(units, width) == if units < 0 { "-" + padded } else { padded }
+  prove every byte in padded { '0' <= byte <= '9' }
+  prove if places > 0 {
+    text[..text.size - places - 1] + text[text.size - places..]
+      == if units < 0 { "-" + padded } else { padded }
+  }
+}
+
 pub fn Number.times(self, factor: Int) -> Number {
+  claim result.places == @places
+  claim every places: Size { result.shifted(places) == @shifted(places) * factor }
+
   Number { units: @units.mul_int(factor), places: @places }
 }
 
-// The sum has as many places as the finer of the two.
 pub fn Number.plus(self, other: Number) -> Number {
+  claim result.places == max(@places, other.places)
+  claim result.shifted(result.places) == @shifted(result.places) + other.shifted(result.places)
+
   places = max(@places, other.places)
   Number { units: @units_at(places).add(other.units_at(places)), places }
 }
 
 fn Number.units_at(self, places: Size) -> big.Integer {
   require places >= @places
+  claim result.value() == @shifted(places)
 
   var units = @units
-  for _ in @places..places { units = units.mul_int(10) }
+  for done in @places..places {
+    invariant units.value() == @shifted(done)
+
+    units = units.mul_int(10)
+  }
+
   units
 }
