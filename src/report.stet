@@ -2,14 +2,50 @@
 import csv
 import unicode
 import ./dictionaries { Channel }
-import ./records { Log, Snapshot, Value }
+import ./records { Log, Snapshot, Value, snapshot_at }
 import ./schedule { Schedule, each_snapshot }
 import ./times { Time }
 
 // One channel of a snapshot. `shown` is its scaled value or state name, whether current or stale.
 type Cell { name: Str, unit: Str = "", value: Value = :unknown, shown: Text = "" }
 
+spec fn Cell.shows(self, channel: Channel, value: Value) -> Bool {
+  @name == channel.name
+    and @value == value
+    and @unit == (if channel.meaning is :scaled(_, _, unit) { unit.bytes } else { [] })
+    and (value is not :current(raw) | :stale(raw, _) or channel.is_shown_as(raw, @shown))
+}
+
+spec fn channels_of(snapshot: Snapshot) -> [Channel] {
+  if snapshot.dictionary is some(dictionary) { dictionary.channels } else { [] }
+}
+
+// Whether the cell has this channel's value in the snapshot, by the snapshot's own dictionary.
+spec fn Cell.is_at(self, snapshot: Snapshot, i: Int) -> Bool {
+  0 <= i < min(channels_of(snapshot).size, snapshot.values.size)
+    and @shows(channels_of(snapshot)[i], snapshot.values[i])
+}
+
+// Whether the row has the wanted channels, or all of the dictionary's if none are named. A wanted
+// channel that the dictionary lacks is unknown.
+spec fn is_row_of(row: [Cell], snapshot: Snapshot, wanted: [Text]) -> Bool {
+  if wanted.size == 0 {
+    row.size == channels_of(snapshot).size and every i, cell in row { cell.is_at(snapshot, i) }
+  } else {
+    row.size == wanted.size and every i, cell in row { cell.is_for(snapshot, wanted[i]) }
+  }
+}
+
+spec fn Cell.is_for(self, snapshot: Snapshot, name: [u8]) -> Bool {
+  @name == name and match channels_of(snapshot).find_where(channel => channel.name == name) {
+    some(i) => @is_at(snapshot, i)
+    none => @value is :unknown
+  }
+}
+
 fn Cell.of(channel: Channel, value: Value) -> Cell {
+  claim result.shows(channel, value)
+
   shown = match value {
     :current(raw) | :stale(raw, _) => channel.show(raw)
     :unknown => ""
@@ -18,9 +54,9 @@ fn Cell.of(channel: Channel, value: Value) -> Cell {
   Cell { name: channel.name, unit: channel.unit(), value, shown }
 }
 
-// Gives the wanted channels, or all of the dictionary's if none are named. A wanted channel that
-// the dictionary lacks is unknown.
 fn cells(snapshot: Snapshot, wanted: [Text]) -> List<Cell> {
+  claim is_row_of(result, snapshot, wanted)
+
   var found = List<Cell>()
   channels: [Channel] = if snapshot.dictionary is some(dictionary) {
     dictionary.channels
@@ -49,6 +85,12 @@ const rows_per_page = 100
 type Page { title: Text, rows: List<List<Text>> }
 
 pub fn write_text<E>(log: Log, schedule: Schedule, wanted: [Text], add: fn([u8]) fails E) {
+  // A row shows the snapshot at its own time, under the title of that snapshot's dictionary.
+  claim before Page.add_row(page, time, row) {
+    snapshot = snapshot_at(log.records, time)
+    is_row_of(row, snapshot, wanted) and is_title_of(page.title, snapshot)
+  }
+
   var open: Page? = none
   each_snapshot(log, schedule, (time, snapshot) => {
     if open is some(page) and not page.has_room_for(snapshot) {
@@ -64,7 +106,17 @@ pub fn write_text<E>(log: Log, schedule: Schedule, wanted: [Text], add: fn([u8])
   if open is some(page) { add(page.text()) }
 }
 
+spec fn is_title_of(title: [u8], snapshot: Snapshot) -> Bool {
+  if snapshot.dictionary is some(dictionary) {
+    title == "dictionary " + dictionary.name
+  } else {
+    title == "no data"
+  }
+}
+
 fn title_for(snapshot: Snapshot) -> Text {
+  claim is_title_of(result, snapshot)
+
   if snapshot.dictionary is some(dictionary) { "dictionary {dictionary.name}" } else { "no data" }
 }
 
@@ -81,7 +133,23 @@ fn Page.has_room_for(self, snapshot: Snapshot) -> Bool {
   @rows.size <= rows_per_page and @title == title_for(snapshot)
 }
 
+spec fn Cell.is_marked_in(self, text: [u8]) -> Bool {
+  match @value {
+    :current(_) => text == @shown
+    :stale(_, _) => text == "stale:" + @shown
+    :unknown => text == "?"
+  }
+}
+
 fn Page.add_row(edit self, time: Time, row: [Cell]) {
+  claim @rows.size == old @rows.size + 1
+    and @rows[..old @rows.size] == old @rows
+    and @title == old @title
+  claim @rows.last() is some(added)
+    and added.size == row.size + 1
+    and added[0] == time.text()
+    and every i, cell in row { cell.is_marked_in(added[i + 1]) }
+
   var texts: List<Text> = ["{time}"]
   for cell in row {
     texts.push(match cell.value {
@@ -103,24 +171,59 @@ fn Page.text(self) -> Text {
 // Writes a row for each channel at each time. A stale value is kept out of the value column, so a
 // plot of that column can't show it as current.
 pub fn write_csv<E>(log: Log, schedule: Schedule, wanted: [Text], add: fn([u8]) fails E) {
+  claim before write_csv_rows(_, time, snapshot, channels) {
+    snapshot == snapshot_at(log.records, time) and channels == wanted
+  }
+
   add("time,dictionary,channel,unit,status,value,last_value,lost_at\n")
   var writer = csv.Writer.for_people(',', line_ending: :lf)
   each_snapshot(log, schedule, (time, snapshot) => {
-    var row = cells(snapshot, wanted)
-    if row.is_empty() { row.push(Cell { name: "" }) }  // No time is left out.
-
-    stamp = "{time}"
-    for cell in row {
-      writer.write_cell(stamp)
-      writer.write_cell(snapshot.dictionary?.name else "")
-      writer.write_cell(cell.name)
-      writer.write_cell(cell.unit)
-      for text in cell.status_columns() { writer.write_cell(text) }
-      writer.end_row()
-    }
-
+    write_csv_rows(edit writer, time, snapshot, wanted)
     add(writer.take_text())
   })
+}
+
+fn write_csv_rows(edit writer: csv.Writer, time: Time, snapshot: Snapshot, wanted: [Text]) {
+  // A row has this time, and a channel of this snapshot or else an unknown value.
+  claim before write_csv_row(_, stamp, dictionary, cell) {
+    stamp == time.text()
+      and dictionary == (snapshot.dictionary?.name else "")
+      and (cell.value is :unknown or any i in 0..snapshot.values.size { cell.is_at(snapshot, i) })
+  }
+
+  var row = cells(snapshot, wanted)
+  if row.is_empty() { row.push(Cell { name: "" }) }  // No time is left out.
+
+  stamp = "{time}"
+  for cell in row {
+    write_csv_row(edit writer, stamp, snapshot.dictionary?.name else "", cell)
+  }
+}
+
+fn write_csv_row(edit writer: csv.Writer, stamp: Str, dictionary: Str, cell: Cell) {
+  claim csv.Writer.write_cell.calls.size == 8
+
+  // Only a current value is called current, or has anything in the value column.
+  claim before csv.Writer.write_cell(_, text) {
+    match csv.Writer.write_cell.calls.size {
+      0 => text == stamp
+      1 => text == dictionary
+      2 => text == cell.name
+      3 => text == cell.unit
+      4 => (text == "current") == (cell.value is :current(_))
+        and (text == "stale") == (cell.value is :stale(_, _))
+      5 => text == if cell.value is :current(_) { cell.shown } else { "" }
+      6 => text == if cell.value is :stale(_, _) { cell.shown } else { "" }
+      else => text == if cell.value is :stale(_, lost_at) { lost_at.text() } else { "" }
+    }
+  }
+
+  writer.write_cell(stamp)
+  writer.write_cell(dictionary)
+  writer.write_cell(cell.name)
+  writer.write_cell(cell.unit)
+  for text in cell.status_columns() { writer.write_cell(text) }
+  writer.end_row()
 }
 
 fn Cell.status_columns(self) -> [Text; 4] {
