@@ -34,8 +34,27 @@ pub fn read_raw(word: Str) -> Int {
   word.to_int() else fail problem("'{word}' isn't a whole number that fits in 64 bits")
 }
 
-// Reads a value in a refresh that was made at `now`: RAW, RAW@LOST_AT or ?.
+// Whether the word is RAW for a current value, RAW@LOST_AT for a stale one, or ? for an unknown
+// one.
+pub spec fn is_word_for(value: Value, word: [u8]) -> Bool {
+  match value {
+    :current(raw) => parsed_int(word) == raw
+    :stale(raw, lost_at) => word.cut('@') is (number, some(stamp))
+      and parsed_int(number) == raw
+      and lost_at.is_written_as(stamp)
+    :unknown => word == "?"
+  }
+}
+
+// So what the writer writes can't be read as another value, and what's stale can't become current.
+pub proof fn a_word_has_one_meaning(word: [u8], written: Value, found: Value) {
+  require is_word_for(written, word), is_word_for(found, word)
+  claim found == written
+}
+
+// Reads a value in a refresh that was made at `now`.
 pub fn read_value(word: Str, now: Time) -> Value {
+  claim if succeeds { is_word_for(result, word) }
   claim if succeeds and result is :stale(_, lost_at) { lost_at <= now }
 
   if word == "?" { return :unknown }

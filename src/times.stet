@@ -7,8 +7,16 @@ const latest_micros = time.max_millis * 1000 + 999
 // Microseconds since 1970 in UTC, within the years 0 to 9999, so that every Time can be written.
 pub type Time = distinct Int where earliest_micros <= Int(it) <= latest_micros
 
+// Whether RFC 3339 text names this microsecond.
+pub spec fn Time.is_written_as(self, text: [u8]) -> Bool {
+  time.parsed_timestamp(text) is some((seconds, nanos, _))
+    and seconds * 1_000_000 + nanos / 1000 == Int(self)
+}
+
 pub Time is Shown {
   fn text(self) -> Text {
+    claim @is_written_as(result)
+
     time.format(Moment.checked_from_micros(Int(self)) else panic("a Moment's range is wider"))
   }
 }
@@ -19,6 +27,8 @@ pub Time is FromText {
   // A time that can't be held exactly is refused. Rounding a fraction, or folding a leap second
   // into the next second, could put a record before a snapshot that it really follows.
   fn read(text: Str) -> Time? {
+    claim if result is some(found) { found.is_written_as(text) }
+
     moment = try time.parse(text)
     if is_leap_second(text) or is_finer_than_microseconds(text) { return none }
     Time.of(moment.micros())

@@ -1,6 +1,7 @@
 // Writes records as the text that the reader reads. Each dictionary is defined just before its
 // first use, so the result needs no other file.
 import ./dictionaries { Channel, Dictionary }
+import ./fields { is_word_for }
 import ./records { Record, Snapshot, Value }
 import ./times { Time }
 
@@ -40,15 +41,15 @@ pub fn Writer.finish(edit self) -> Text {
 
 fn Writer.write_change(edit self, time: Time, channel: Size, raw: Int) -> Text {
   dictionary = @in_force else panic("a change follows a switch or a refresh")
-  assignment = " {dictionary.channels[channel].name}={raw}"
+  word = assignment(dictionary.channels[channel].name, :current(raw))
   if edit @change_line is some(line) and line.time == time and not line.channels.has(channel) {
     line.channels.add(channel)
-    return assignment
+    return word
   }
 
   ending = @finish()
   @change_line = ChangeLine { time, channels: Set.of([channel]) }
-  "{ending}{time} change{assignment}"
+  "{ending}{time} change{word}"
 }
 
 // Returns what has to come before the line that names the dictionary.
@@ -80,13 +81,16 @@ fn settings(channel: Channel) -> Text {
 fn refresh_line(time: Time, snapshot: Snapshot) -> Text {
   dictionary = snapshot.dictionary else return "{time} refresh -\n"
   var line = "{time} refresh {dictionary.name}"
-  for i, channel in dictionary.channels {
-    line.add(match snapshot.values[i] {
-      :current(raw) => " {channel.name}={raw}"
-      :stale(raw, lost_at) => " {channel.name}={raw}@{lost_at}"
-      :unknown => " {channel.name}=?"
-    })
-  }
-
+  for i, channel in dictionary.channels { line.add(assignment(channel.name, snapshot.values[i])) }
   line + "\n"
+}
+
+fn assignment(name: Str, value: Value) -> Text {
+  claim result.starts_with(" " + name + "=") and is_word_for(value, result[name.size + 2..])
+
+  match value {
+    :current(raw) => " {name}={raw}"
+    :stale(raw, lost_at) => " {name}={raw}@{lost_at}"
+    :unknown => " {name}=?"
+  }
 }
