@@ -16,9 +16,34 @@ type Reader {
   in_force: Frozen<Definition>? = none,
 }
 
+// The last item is what follows the last line ending.
+spec fn lines_of(bytes: [u8]) -> [[u8]] { (bytes.strip_prefix("\u{feff}") else bytes).parts('\n') }
+
 pub fn read(bytes: [u8]) -> Log {
+  // The lines are read in turn, and none is skipped.
+  claim before Reader.add_line(_, line) {
+    lines_of(bytes).get(Reader.add_line.calls.size) is some(next)
+      and line == (next.strip_suffix("\r") else next)
+  }
+
+  claim if succeeds { lines_of(bytes)[Reader.add_line.calls.size..] == [[]] }
+
+  // The first line that's refused, or that has no ending, ends the reading and is the one reported.
+  claim before Reader.add_line(_, _) { Reader.add_line never failed }
+  claim if succeeds { Reader.add_line never failed }
+  claim if fails Damaged { line, .. } {
+    if Reader.add_line failed _ {
+      line == Reader.add_line.calls.size
+    } else {
+      line == lines_of(bytes).size
+    }
+  }
+
   var reader = Reader {}, rest = bytes.strip_prefix("\u{feff}") else bytes, number = 0
   while not rest.is_empty() {
+    invariant number == Reader.add_line.calls.size and Reader.add_line never failed
+    invariant 0 <= number < lines_of(bytes).size and lines_of(bytes)[number..] == rest.parts('\n')
+
     number += 1
 
     // A line that was cut short could still be read, with 12 in place of 1234.
@@ -38,6 +63,19 @@ pub fn read(bytes: [u8]) -> Log {
 }
 
 fn Reader.add_line(edit self, line: [u8]) {
+  // A line that's accepted adds records, unless it's blank, a comment or part of a dictionary.
+  claim (old @log.records).is_prefix_of(@log.records)
+  claim if succeeds
+      and line.word_list().first() is some(first)
+      and not first.starts_with("#")
+      and first != "dictionary"
+      and first != "channel" {
+    @log.records.size > old @log.records.size
+      and @log.records.last() is some(added)
+      and added.time.is_written_as(first)
+      and (added.event is :loss) == (line.word_list()[1..] == ["loss"])
+  }
+
   text = line.utf8() else fail problem("the line isn't UTF-8")
 
   // Most lines are plain ASCII, and testing their bytes is faster.
@@ -86,6 +124,14 @@ fn Reader.finish_draft(edit self) {
 }
 
 fn Reader.add_record(edit self, time: Time, words: [Str]) {
+  claim (old @log.records).is_prefix_of(@log.records)
+  claim if succeeds {
+    @log.records.size > old @log.records.size
+      and @log.records.last() is some(added)
+      and added.time == time
+      and (added.event is :loss) == (words == ["loss"])
+  }
+
   match words {
     ["change", _, ..] => {
       definition = @in_force else fail problem("no dictionary is in force: switch or refresh first")
@@ -129,6 +175,8 @@ fn Reader.put_in_force(edit self, name: Str) -> Frozen<Definition> {
 
 // Reads NAME=VALUE words as each channel's position and the text of its value.
 fn Definition.assignments(self, words: [Str]) -> List<(Size, Str)> {
+  claim if succeeds { result.size == words.size }
+
   var seen = Set<Size>(), assignments = List<(Size, Str)>()
   for word in words {
     (name, value) = fields.read_pair(word)
