@@ -6,6 +6,9 @@
 - **Do values stay current after a log's last record?** A change-only log is silent when nothing
   moves, and also when the recording has stopped. They stay current unless the log has an `end`
   line, since otherwise a snapshot would depend on whether a later record exists.
+- **Should `cut` warn when `--to` is past the last record of a log that has no `end`?** It doesn't. The
+  cut has the original's snapshots and then its own `end`, so a table of the cut lacks the warning that
+  a table of the original gives for those times.
 - **Does any value survive a switch of dictionary?** None does, even if its channel keeps its name,
   since the same raw number may now mean something else.
 
@@ -40,4 +43,5 @@
   and times are written in UTC.
 - `pack` keeps every loss, switch and end. It replaces a refresh with the changes, loss, switch or end
   that have the same effect, where it finds them, so a packed log has fewer points to recover from.
+- `pack` drops a first or last record that changes nothing, so a table's default times may cover less.
 - A loss while nothing is current changes no snapshot, so it can't be seen in an expanded log.

@@ -66,15 +66,47 @@ go backward. Records with the same time apply in order, and a snapshot at that t
 A cut starts with a refresh at `--from`, and has an `end` one microsecond after `--to`.
 
 ## What's proved and what's tested
-These are proved of a log's records once they've been read, for every log and every time:
-- A value that's current after a loss, a switch or an end was reported since then. A reported value
-  stays current while only other channels change.
+**Snapshots.** These are proved of a log's records once they've been read, for every log and time:
+- A current value is the last one reported, and there's been no loss, switch or end since. A reported
+  value stays current while only other channels change.
+- A stale value is the last one reported, and has the time of the first loss after that report, or the
+  time that a refresh gave it. A loss makes a current value stale, and doesn't drop it.
+- A value is paired with the dictionary that was in force when it was reported.
 - A snapshot depends only on the records at or before its time.
+
+**Cut, pack and expand.** These are proved of the records that each hands over to be written:
 - A cut starts with a refresh, gives the original's snapshots throughout its interval, and knows
   nothing outside it.
-- Packing changes no snapshot, including its dictionary and what's stale or unknown.
+- Packing or expanding changes no snapshot, including its dictionary and what's stale or unknown.
 
-These are only tested, by examples and against a slow model on generated logs: reading and writing a
-log's text, choosing a table's times, scales and state names, printing tables, expanding, and that
-packing drops what's repeated. That a change names a channel of the dictionary in force is checked as
-the log is read. The scripts in test/ run the built program, on up to 100,000 records.
+That packing drops what's repeated, and keeps every loss, switch and end, is only tested.
+
+**Tables.** These are proved of a table's cells:
+- Rows are made for just the times that the schedule asks for, in order, and each from the snapshot at
+  its own time.
+- In a text table, a stale value is marked `stale:` and an unknown one is `?`. In CSV, only a current
+  value is called current or is put in the `value` column.
+- A value is shown as exactly raw × scale + offset, or by its state's name, using the dictionary of
+  that snapshot.
+
+Turning the command line into a schedule, the headings, the warnings, and laying the cells out and
+printing them are only tested. So is that no row is left out after its snapshot has been taken.
+
+**A log's text.** These are proved:
+- A log is accepted only if every line was read and accepted. Otherwise the first line that's refused,
+  or that has no ending, is the one reported.
+- Every accepted line but a blank one, a comment or part of a dictionary adds at least one record. The
+  last that it adds has the line's time, and is a loss just when the line says `loss`.
+- A time, or a value in a refresh, that's written can't be read back as a different one. In particular,
+  a stale value's word can't be read as current.
+
+That a whole log reads back as the records that were written is only tested. So are which lines count
+as damaged, that sound ones are accepted, reading dictionaries and their scales, and matching each value
+with its channel's name. That a change names a channel of the dictionary in force is checked as the log
+is read. No proof rules out a panic.
+
+**Tests.** Beside the examples, every command is compared with a slow model on generated logs. These have
+up to 28 record lines and three generated dictionaries, any times to the microsecond, any 64-bit raw
+numbers, and several time zones and spacings. Other tests damage one line of such a log, in 19 ways, and
+expect it to be refused at that line. Damage that leaves a sound log, such as a wrong digit or a line that's
+lost whole, can't be detected. The scripts in test/ run the built program, on up to 100,000 records.
