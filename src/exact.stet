@@ -43,11 +43,9 @@ pub Number is Shown {
     claim spells(result, @shifted(@places), @places)
 
     unpadded = @units.abs().decimal()
-    prove unpadded == decimal(@units.value().abs())
     proof one_char_each(unpadded)
     var digits = unpadded.pad_start(@places + 1, '0')
     spec padded = digits.bytes
-    prove padded == zero_padded(@units.value().abs(), @places + 1)
     if @places > 0 { digits.insert(digits.size - @places, ".") }
 
     proof point_is_placed(@units.value(), @places, padded, digits)
@@ -72,14 +70,8 @@ proof fn point_is_placed(units: Int, places: Int, padded: [u8], digits: [u8]) {
   claim spells(if units < 0 { "-" + digits } else { digits }, units, places)
 
   width = places + 1 + Int(units < 0)
-  text = if units < 0 { "-" + digits } else { digits }
   int_reads_back(units, width)
   prove zero_padded(units, width) == if units < 0 { "-" + padded } else { padded }
-  prove every byte in padded { '0' <= byte <= '9' }
-  prove if places > 0 {
-    text[..text.size - places - 1] + text[text.size - places..]
-      == if units < 0 { "-" + padded } else { padded }
-  }
 }
 
 pub fn Number.times(self, factor: Int) -> Number {

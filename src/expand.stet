@@ -26,14 +26,6 @@ pub type Expansion {
 pub fn Expansion.new(log: Log) -> Expansion {
   claim result.replay.records == log.records and result.given.size == 0
 
-  prove every time: Time {
-    if log.records.size == 0 or time < log.records[0].time {
-      snapshot_at(log.records, time) == Snapshot {}
-    }
-  } by {
-    nothing_is_due(log.records, time)
-  }
-
   Expansion { replay: Replay.new(log, Time.earliest()) }
 }
 
@@ -74,9 +66,4 @@ pub fn Expansion.next(edit self) -> Record? {
 proof fn nothing_happens_between(records: [Record], first: Time, last: Time) {
   require every record in records { (record.time <= first) == (record.time <= last) }
   claim snapshot_at(records, first) == snapshot_at(records, last)
-}
-
-proof fn nothing_is_due(records: [Record], time: Time) {
-  require every record in records { record.time > time }
-  claim snapshot_at(records, time) == Snapshot {}
 }

@@ -117,18 +117,6 @@ pub proof fn a_stale_value_is_the_last_reported(
 
     if is_current(snapshot_at(earlier, time), channel, raw) {
       a_current_value_is_the_last_reported(earlier, time, channel, raw)
-      prove every report in 0..earlier.size {
-        if is_loss_by(last, time)
-            and every i in report + 1..earlier.size { not is_loss_by(earlier[i], time) } {
-          is_first_loss_after(records, report, earlier.size, time)
-        }
-      }
-    }
-
-    prove every report in 0..earlier.size, loss in 0..earlier.size {
-      if is_first_loss_after(earlier, report, loss, time) {
-        is_first_loss_after(records, report, loss, time)
-      }
     }
   }
 }

@@ -48,7 +48,6 @@ pub fn each_snapshot<E>(log: Log, schedule: Schedule, visit: fn(Time, Snapshot) 
       var times = requested.sorted()
       times.dedup()
       for i, time in times {
-        invariant every call_visit(earlier, _, _) returned _ { i > 0 and earlier <= times[i - 1] }
         invariant every done in 0..i { call_visit(times[done]) returned _ }
 
         visit_at(edit replay, time, visit)
@@ -89,10 +88,6 @@ pub fn each_snapshot<E>(log: Log, schedule: Schedule, visit: fn(Time, Snapshot) 
         i > 0 and earlier <= log.records[i - 1].time
       }
 
-      invariant every done in 0..i {
-        if bounds.contains(log.records[done].time) { call_visit(log.records[done].time) returned _ }
-      }
-
       is_repeat = i > 0 and log.records[i - 1].time == record.time
       if not is_repeat and bounds.contains(record.time) {
         visit_at(edit replay, record.time, visit)
@@ -125,6 +120,4 @@ fn Bounds.contains(self, time: Time) -> Bool { (@from else time) <= time <= (@to
 proof fn multiples_are_apart(low: Int, high: Int, step: Int) {
   require 0 <= low < high, step > 0, low % step == 0, high % step == 0
   claim high >= low + step
-
-  prove high / step > low / step
 }
