@@ -171,33 +171,39 @@ fn Page.text(self) -> Text {
 // Writes a row for each channel at each time. A stale value is kept out of the value column, so a
 // plot of that column can't show it as current.
 pub fn write_csv<E>(log: Log, schedule: Schedule, wanted: [Text], add: fn([u8]) fails E) {
-  claim before write_csv_rows(_, time, snapshot, channels) {
-    snapshot == snapshot_at(log.records, time) and channels == wanted
+  // The rows for a time show the snapshot at that time.
+  claim before write_csv_rows(_, time, dictionary, row) {
+    snapshot = snapshot_at(log.records, time)
+    is_row_of(row, snapshot, wanted) and dictionary == (snapshot.dictionary?.name else "")
   }
 
   add("time,dictionary,channel,unit,status,value,last_value,lost_at\n")
   var writer = csv.Writer.for_people(',', line_ending: :lf)
   each_snapshot(log, schedule, (time, snapshot) => {
-    write_csv_rows(edit writer, time, snapshot, wanted)
+    write_csv_rows(edit writer, time, snapshot.dictionary?.name else "", cells(snapshot, wanted))
     add(writer.take_text())
   })
 }
 
-fn write_csv_rows(edit writer: csv.Writer, time: Time, snapshot: Snapshot, wanted: [Text]) {
-  // A row has this time, and a channel of this snapshot or else an unknown value.
-  claim before write_csv_row(_, stamp, dictionary, cell) {
+fn write_csv_rows(edit writer: csv.Writer, time: Time, dictionary: Str, row: [Cell]) {
+  // Each cell is written in turn. A time that has none still gets a row.
+  claim write_csv_row.calls.size == max(row.size, 1)
+  claim before write_csv_row(_, stamp, name, cell) {
     stamp == time.text()
-      and dictionary == (snapshot.dictionary?.name else "")
-      and (cell.value is :unknown or any i in 0..snapshot.values.size { cell.is_at(snapshot, i) })
+      and name == dictionary
+      and if row.get(write_csv_row.calls.size) is some(next) {
+        cell == next
+      } else {
+        cell.value is :unknown
+      }
   }
-
-  var row = cells(snapshot, wanted)
-  if row.is_empty() { row.push(Cell { name: "" }) }  // No time is left out.
 
   stamp = "{time}"
-  for cell in row {
-    write_csv_row(edit writer, stamp, snapshot.dictionary?.name else "", cell)
+  if row.is_empty() {
+    write_csv_row(edit writer, stamp, dictionary, Cell { name: "" })
   }
+
+  for cell in row { write_csv_row(edit writer, stamp, dictionary, cell) }
 }
 
 fn write_csv_row(edit writer: csv.Writer, stamp: Str, dictionary: Str, cell: Cell) {
