@@ -25,7 +25,7 @@
 - Rows come in time order, once each, however `--at` lists them. `--at` can't be mixed with `--every`,
   `--from` or `--to`.
 - `--every` counts from `--from`, or else from the first record, and stops at `--to` or the last record.
-  A step is rounded down to whole microseconds. If no time is in range, there are no rows.
+  A step that isn't a whole number of microseconds is refused. If no time is in range, there are no rows.
 - A text table repeats its headings when the dictionary changes, and every 100 rows.
 - A scaled value has as many decimal places as its scale or its offset, whichever has more.
 - A raw number that has no state name is shown as `undefined(7)`.

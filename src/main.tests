@@ -323,6 +323,7 @@ test "a wrong command line is refused" with scenarios {
     expect usage_error("cut arm.log --from {late} --to {early}")
       .contains("--from is later than --to")
     expect usage_error("table arm.log --at noon").contains("must be a time such as")
+    expect usage_error("table arm.log --every 1.0000015s").contains("has to be a length of time")
     expect usage_error("table arm.log --every 0s").contains("has to be at least 1us")
     expect usage_error("table arm.log --at {early} --every 1s").contains("--at can't be used with")
     expect usage_error("table arm.log --from {late} --to {early}")
