@@ -74,7 +74,7 @@ A cut starts with a refresh at `--from`, and has an `end` one microsecond after 
 - A value is paired with the dictionary that was in force when it was reported.
 - A snapshot depends only on the records at or before its time.
 
-**Cut, pack and expand.** These are proved of the records that each hands over to be written:
+**Cut, pack and expand.** These are proved of the records that each makes, before they're written:
 - A cut starts with a refresh, gives the original's snapshots throughout its interval, and knows
   nothing outside it.
 - Packing or expanding changes no snapshot, including its dictionary and what's stale or unknown.

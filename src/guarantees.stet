@@ -109,7 +109,7 @@ pub proof fn a_stale_value_is_the_last_reported(
       }
   }
 
-  if records.last() is some(last) {
+  if records.size > 0 {
     earlier = records[..records.size - 1]
     if is_stale(snapshot_at(earlier, time), channel, raw, lost_at) {
       a_stale_value_is_the_last_reported(earlier, time, channel, raw, lost_at)
