@@ -196,6 +196,17 @@ test "a cut that starts during a loss keeps what was stale" with scenarios {
   })
 }
 
+test "a cut warns if it runs past the last record of a log that has no end" with scenarios {
+  with_tool(() => {
+    result = run_command("cut arm.log --from 2027-01-08T10:00:00Z --to 2027-01-08T11:00:00Z")
+    expect result.exit_code == 0 and result.stdout.contains("refresh fine shoulder=14125 grip=2\n")
+    expect result.stderr
+      == "armlog: warning: the log stops at 2027-01-07T10:00:30.000Z, so after that the cut assumes that nothing changed\n"
+
+    _ = output("cut arm.log --from 2027-01-07T10:00:00Z --to 2027-01-07T10:00:30Z")
+  })
+}
+
 test "a cut matches the model inside its interval, and knows nothing outside" (
   sketch: Sketch,
   ends: [(Pick, Gap); 2],
