@@ -103,14 +103,14 @@ test "a unit can't break a CSV row or run as a formula" with scenarios {
   })
 }
 
-// A table warns if it runs past the last record of a log that has no end.
-fn expected_warning(log: Str, last: Int) -> Text {
+// A command warns if it runs past the last record of a log that has no end.
+fn expected_warning(log: Str, last: Int, assumes: Str = "later rows assume") -> Text {
   lines = log.lines().map(line => line.words().list())
   words =
     lines.last_where(words => words.size > 1 and time.parse(words[0]) is not none) else return ""
   stop = (time.parse(words[0]) else panic("that's a time")).micros()
   if words[1..] == ["end"] or words[1..] == ["refresh", "-"] or stop >= last { return "" }
-  "armlog: warning: the log stops at {stamp(stop)}, so later rows assume that nothing changed\n"
+  "armlog: warning: the log stops at {stamp(stop)}, so {assumes} that nothing changed\n"
 }
 
 fn at_each(times: [Int]) -> Text { times.map(time => " --at {stamp(time)}").join("") }
@@ -215,7 +215,11 @@ test "a cut matches the model inside its interval, and knows nothing outside" (
   (a, b) = (time_near(model, ends[0].0, ends[0].1), time_near(model, ends[1].0, ends[1].1))
   (first, last) = (min(a, b), max(a, b))
   with_tool(() => {
-    piece = output("cut - --from {stamp(first)} --to {stamp(last)}", sketch.text())
+    result = run_command("cut - --from {stamp(first)} --to {stamp(last)}", input: sketch.text())
+    expect result.exit_code == 0
+    expect result.stderr == expected_warning(sketch.text(), last, "after that the cut assumes")
+
+    piece = result.stdout
     times = times_around(model.record_times() + times_in(piece) + [first, last])
     expect_table(piece, model, times.filter(time => first <= time <= last))
     expect_table(piece, Model {}, times.filter(time => time < first or time > last))
