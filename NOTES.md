@@ -6,9 +6,9 @@
 - **Do values stay current after a log's last record?** A change-only log is silent when nothing
   moves, and also when the recording has stopped. They stay current unless the log has an `end`
   line, since otherwise a snapshot would depend on whether a later record exists.
-- **Should `cut` warn when `--to` is past the last record of a log that has no `end`?** It doesn't. The
-  cut has the original's snapshots and then its own `end`, so a table of the cut lacks the warning that
-  a table of the original gives for those times.
+- **Should `cut` refuse a `--to` that's past the last record of a log that has no `end`?** It warns, and
+  makes the cut. That has the original's snapshots and then its own `end`, so someone who's handed only
+  the cut sees no warning.
 - **Does any value survive a switch of dictionary?** None does, even if its channel keeps its name,
   since the same raw number may now mean something else.
 
@@ -31,7 +31,7 @@
 - A raw number that has no state name is shown as `undefined(7)`.
 - A `--channel` that the dictionary in force lacks is unknown. If no dictionary that the log uses has it,
   there's a warning on standard error, and not an error, so that a cut prints the same table.
-- Asking for a time after the last record of a log that has no `end` also gives a warning.
+- Asking `table` or `cut` for a time after the last record of a log that has no `end` also gives a warning.
 - In CSV, a time with no channels still has one row, and text that a spreadsheet would run gets a `'`.
 - A leap second (`:60`), or a time finer than a microsecond, is refused and not rounded.
 - A line is refused if it names a channel twice, or gives a value as stale since a time later than its own.

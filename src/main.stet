@@ -69,10 +69,10 @@ fn load(file: cli.FileOrDash) -> records.Log {
   }
 }
 
+fn warn(warning: Str) { Log.line("armlog: warning: {system.unquoted_line(warning)}") }
+
 fn print_table(log: records.Log, options: TableOptions, add: fn([u8]) fails io.Error) {
-  for warning in warnings.for_table(log, options.schedule(), options.channels) {
-    Log.line("armlog: warning: {system.unquoted_line(warning)}")
-  }
+  for warning in warnings.for_table(log, options.schedule(), options.channels) { warn(warning) }
 
   if options.csv {
     report.write_csv(log, options.schedule(), options.channels, add)
@@ -87,12 +87,17 @@ fn print_expanded(log: records.Log, add: fn([u8]) fails io.Error) {
   add(output.finish())
 }
 
+fn print_cut(log: records.Log, interval: Interval, add: fn([u8]) fails io.Error) {
+  if warnings.for_cut(log, interval.to) is some(warning) { warn(warning) }
+  writer.write_all(cut.cut(log, interval.from, interval.to), add)
+}
+
 fn run(command: Command, add: fn([u8]) fails io.Error) {
   match command {
     :table(file, options) => print_table(load(file), options, add)
     :expand(file) => print_expanded(load(file), add)
     :pack(file) => writer.write_all(pack.pack(load(file)), add)
-    :cut(file, interval) => writer.write_all(cut.cut(load(file), interval.from, interval.to), add)
+    :cut(file, interval) => print_cut(load(file), interval, add)
   }
 }
 
