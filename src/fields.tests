@@ -22,6 +22,16 @@ test "a channel whose meaning is in doubt is refused" {
   expect refusal("unit=\u{202e}m") == "the unit can't be printed"
 }
 
+test "a unit can't swallow the scale or the offset that follows it" {
+  settings = each("unit=deg\u{a0}scale=0.01", "unit=deg,scale=0.01", "unit=degoffset=-180")
+  expect refusal(settings)
+    == "the unit runs into a scale or an offset: put a plain space between them"
+}
+
+test "a unit can hold a no-break space" {
+  expect channel("unit=N\u{202f}m scale=0.5").unit() == "N\u{202f}m"
+}
+
 test "a name can't look like a mark in a table" {
   expect read_name("sy.rate-2_b") == "sy.rate-2_b"
   expect read_name(each("", "?", "-", "stale:on", "undefined(1)")) fails Problem { .. }
