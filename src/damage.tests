@@ -10,6 +10,7 @@ pub table Damage      | complaint: Str {
   control_character   | "control character"
   cut_short           | "no ending"
   lost_ending         | ""
+  lost_space          | ""
   lost_first_word     | "isn't a time"
   bad_time            | "isn't a time"
   earlier_time        | "earlier than"
@@ -71,6 +72,15 @@ fn spoiled(lines: [Text], at: Size, damage: Damage, fault: Fault) -> List<u8>? {
     // A record that's joined to a comment is part of the comment, and no reader could tell.
     :lost_ending => if time_of(line) is not none and not (try lines.get(at + 1)).is_blank() {
       concat([body, after])
+    } else {
+      none
+    }
+
+    // Two words run together, with nothing between them or with what only looks like a separator.
+    :lost_space => if words.size > 1 and not words[0].starts_with("#") {
+      split = 1 + fault.place % (words.size - 1)
+      joint = pick(["", ",", ";", "\u{a0}", "\u{2009}", "\u{200b}", "\u{3000}"], fault.variety)
+      concat([words[..split].join(" "), joint, words[split..].join(" "), "\n", after])
     } else {
       none
     }
