@@ -35,6 +35,7 @@
 - In CSV, a time with no channels still has one row, and text that a spreadsheet would run gets a `'`.
 - A leap second (`:60`), or a time finer than a microsecond, is refused and not rounded.
 - A line is refused if it names a channel twice, or gives a value as stale since a time later than its own.
+- A unit that contains `scale=` or `offset=` is refused, since the space before that setting was likely lost.
 - Any line, even a comment, is refused if it has a control character other than a tab, or one of
   Unicode's line and paragraph separators.
 - A second loss doesn't change the time since which a value has been stale.

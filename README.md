@@ -107,6 +107,6 @@ is read. No proof rules out a panic.
 
 **Tests.** Beside the examples, every command is compared with a slow model on generated logs. These have
 up to 28 record lines and three generated dictionaries, any times to the microsecond, any 64-bit raw
-numbers, and several time zones and spacings. Other tests damage one line of such a log, in 19 ways, and
+numbers, and several time zones and spacings. Other tests damage one line of such a log, in 20 ways, and
 expect it to be refused at that line. Damage that leaves a sound log, such as a wrong digit or a line that's
 lost whole, can't be detected. The scripts in test/ run the built program, on up to 100,000 records.

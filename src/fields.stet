@@ -73,6 +73,12 @@ fn read_number(word: Str) -> Number {
 
 fn read_unit(word: Str) -> Text {
   if word.chars.any(char => char.is_unsafe_to_print()) { fail problem("the unit can't be printed") }
+
+  // A unit is free text, so it would swallow a setting that no plain space sets apart.
+  if word.contains("scale=") or word.contains("offset=") {
+    fail problem("the unit runs into a scale or an offset: put a plain space between them")
+  }
+
   word
 }
 
