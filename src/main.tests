@@ -264,6 +264,31 @@ test "packing an expanded log finds its changes, losses and switches again" with
   })
 }
 
+test "a packed log still shows how long the arm was seen to stand still" with scenarios {
+  parked = """
+    dictionary d
+    channel a
+    2027-01-07T10:00:00Z refresh d a=1
+    2027-01-07T10:30:00Z refresh d a=1
+    2027-01-07T11:00:00Z refresh d a=1
+
+    """
+  with_tool(() => {
+    packed = output("pack -", parked)
+    command = each("table - --every 10m", "table - --at 2027-01-07T10:45:00Z")
+    expect output(command, packed) == output(command, parked)
+    expect not packed.contains("10:30")
+  })
+}
+
+test "a packed cut still starts where it was cut" with scenarios {
+  with_tool(() => {
+    piece = output("cut arm.log --from 2027-01-07T09:59:58Z --to 2027-01-07T10:00:20Z")
+    expect output("table - --every 5s", output("pack -", piece))
+      == output("table - --every 5s", piece)
+  })
+}
+
 test "a packed log matches the model, and can't be packed further" (
   sketch: Sketch,
   is_expanded: Bool,
