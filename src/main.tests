@@ -301,6 +301,22 @@ test "a packed log matches the model, and can't be packed further" (
   })
 }
 
+// The first step gives rows for just the first and last records, and the second for times between.
+test "expanding or packing a log changes no table at regular times" (sketch: Sketch)
+    with scenarios {
+  times = sketch.model().record_times()
+  span = (times.last() else 0) - (times.first() else 0)
+  with_tool(() => {
+    expanded = output("expand -", sketch.text())
+    rewritten = [expanded, output("pack -", sketch.text()), output("pack -", expanded)]
+    for step in [max(span, 1), span / 7 + 1] {
+      command = "table - --csv --every {step}us"
+      original = output(command, sketch.text())
+      for log in rewritten { expect output(command, log) == original }
+    }
+  })
+}
+
 test "a table warns of a channel that may be mistyped, and of times after the log stops"
     with scenarios {
   with_tool(() => {

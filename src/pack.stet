@@ -6,6 +6,10 @@ pub fn pack(log: Log) -> List<Record> {
   claim is_in_order(result)
   claim every time: Time { snapshot_at(result, time) == snapshot_at(log.records, time) }
 
+  // No snapshot says when the recording began or stopped, but a table's times and warnings need it.
+  claim result.first()?.time == log.records.first()?.time
+  claim result.last()?.time == log.records.last()?.time
+
   var packed = List<Record>(), snapshot = Snapshot {}
   for at, record in log.records {
     invariant every kept in packed, i in at..log.records.size { kept.time <= log.records[i].time }
