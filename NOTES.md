@@ -44,5 +44,6 @@
   and times are written in UTC.
 - `pack` keeps every loss, switch and end. It replaces a refresh with the changes, loss, switch or end
   that have the same effect, where it finds them, so a packed log has fewer points to recover from.
-- `pack` drops a first or last record that changes nothing, so a table's default times may cover less.
+- `pack` keeps a first or last record that changes nothing, if it's needed to show when the recording
+  began or stopped.
 - A loss while nothing is current changes no snapshot, so it can't be seen in an expanded log.

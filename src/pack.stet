@@ -18,7 +18,11 @@ pub fn pack(log: Log) -> List<Record> {
       snapshot_at(packed, time) == snapshot_at(log.records[..at], time)
     }
 
-    replacement = shortened(snapshot, record)
+    var replacement = shortened(snapshot, record)
+    is_last = at == log.records.size - 1
+    marks_a_limit = at == 0 or (is_last and packed.last()?.time != record.time)
+    if replacement.is_empty() and marks_a_limit { replacement.push(record) }
+
     prove every time: Time {
       snapshot_at(packed + replacement, time) == snapshot_at(log.records[..at + 1], time)
     } by {
