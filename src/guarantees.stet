@@ -59,6 +59,20 @@ pub proof fn nothing_is_carried_across(
   }
 }
 
+spec fn has_every_channel(snapshot: Snapshot) -> Bool {
+  snapshot.values.size == (snapshot.dictionary?.channels.size else 0)
+}
+
+// A snapshot has a value, if only an unknown one, for each channel of its dictionary. The lemmas
+// that say nothing is withheld need this, since they speak only of channels that have a value.
+pub proof fn no_channel_is_dropped(records: [Record], time: Time) {
+  require every record in records {
+    record.event is not :refresh(given) or has_every_channel(given)
+  }
+
+  claim has_every_channel(snapshot_at(records, time))
+}
+
 // Nothing is withheld either: a reported value stays current while only other channels change.
 pub proof fn a_report_holds(records: [Record], report: Int, time: Time, channel: Int, raw: Int) {
   require 0 <= report < records.size and records[report].time <= time
