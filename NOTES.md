@@ -11,6 +11,12 @@
   the cut sees no warning.
 - **Does any value survive a switch of dictionary?** None does, even if its channel keeps its name,
   since the same raw number may now mean something else.
+- **Can the dictionary be switched during a signal loss, unseen?** It's assumed not: a change after a
+  loss is read by the dictionary from before it. If it can, such a value could get the wrong scale, and
+  a refresh or a switch should be required after each loss.
+- **Should a comment that ends in a record be refused?** It's ignored, so that a record can be commented
+  out. But if a comment loses its line ending, a `loss` on the next line is ignored with it, and the
+  values from before it are shown as current.
 
 ## Rules that must always hold
 1. No value is carried across a signal loss as though it were current.

@@ -78,8 +78,10 @@ A cut starts with a refresh at `--from`, and has an `end` one microsecond after 
 - A cut starts with a refresh, gives the original's snapshots throughout its interval, and knows
   nothing outside it.
 - Packing or expanding changes no snapshot, including its dictionary and what's stale or unknown.
+- A packed log begins and stops at the same times as the original.
 
-That packing drops what's repeated, and keeps every loss, switch and end, is only tested.
+That packing drops what's repeated, and keeps every loss, switch and end, is only tested. So are an
+expanded log's first and last times, and the warning that a cut runs past the recording.
 
 **Tables.** These are proved of a table's cells:
 - Rows are made for just the times that the schedule asks for, in order, and each from the snapshot at
@@ -101,12 +103,14 @@ printing them are only tested. So is that no row is left out after its snapshot 
   a stale value's word can't be read as current.
 
 That a whole log reads back as the records that were written is only tested. So are which lines count
-as damaged, that sound ones are accepted, reading dictionaries and their scales, and matching each value
-with its channel's name. That a change names a channel of the dictionary in force is checked as the log
-is read. No proof rules out a panic.
+as damaged, that sound ones are accepted, reading dictionaries and their scales, telling a change, a
+refresh, a switch and an end apart, reading a change's numbers, and giving each channel its own value.
+That a change names a channel of the dictionary in force is checked as the log is read. No proof rules
+out a panic.
 
 **Tests.** Beside the examples, every command is compared with a slow model on generated logs. These have
 up to 28 record lines and three generated dictionaries, any times to the microsecond, any 64-bit raw
 numbers, and several time zones and spacings. Other tests damage one line of such a log, in 20 ways, and
-expect it to be refused at that line. Damage that leaves a sound log, such as a wrong digit or a line that's
-lost whole, can't be detected. The scripts in test/ run the built program, on up to 100,000 records.
+expect it to be refused at that line. Damage that leaves a sound log, such as a wrong digit, a line that's
+lost whole or one that's joined to the comment above it, isn't detected. The scripts in test/ run the
+built program, on up to 100,000 records.
