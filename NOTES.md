@@ -1,22 +1,7 @@
 # Notes
 
 ## Open questions
-- **What do real logs look like?** SPEC.md gives no format, so README.md defines one. Logs in another
-  format need converting, or another reader.
-- **Do values stay current after a log's last record?** A change-only log is silent when nothing
-  moves, and also when the recording has stopped. They stay current unless the log has an `end`
-  line, since otherwise a snapshot would depend on whether a later record exists.
-- **Should `cut` refuse a `--to` that's past the last record of a log that has no `end`?** It warns, and
-  makes the cut. That has the original's snapshots and then its own `end`, so someone who's handed only
-  the cut sees no warning.
-- **Does any value survive a switch of dictionary?** None does, even if its channel keeps its name,
-  since the same raw number may now mean something else.
-- **Can the dictionary be switched during a signal loss, unseen?** It's assumed not: a change after a
-  loss is read by the dictionary from before it. If it can, such a value could get the wrong scale, and
-  a refresh or a switch should be required after each loss.
-- **Should a comment that ends in a record be refused?** It's ignored, so that a record can be commented
-  out. But if a comment loses its line ending, a `loss` on the next line is ignored with it, and the
-  values from before it are shown as current.
+None.
 
 ## Rules that must always hold
 1. No value is carried across a signal loss as though it were current.
@@ -26,8 +11,14 @@
 4. Expanding or packing a log changes no snapshot, and that includes what's stale or unknown.
 5. A value is shown exactly, by the dictionary that it was sent under and never by another.
 6. A damaged log is refused, with the line at fault. No line is skipped, since it might be a loss.
+7. A verdict of `ok` or `broken` never depends on a stale, unknown or ill-fitting value.
+8. No broken or unsure instant is left out of a check's report, however brief.
+9. A packed or expanded log gives the same report, and a cut gives the original's report for its interval.
 
 ## Other rules
+- Values stay current after a log's last record, unless that's an `end`.
+- A switch is never missing from a log, so a change after a loss is read by the dictionary from before it.
+- Any comment is ignored, even one that ends in a record.
 - Rows come in time order, once each, however `--at` lists them. `--at` can't be mixed with `--every`,
   `--from` or `--to`.
 - `--every` counts from `--from`, or else from the first record, and stops at `--to` or the last record.
@@ -37,7 +28,8 @@
 - A raw number that has no state name is shown as `undefined(7)`.
 - A `--channel` that the dictionary in force lacks is unknown. If no dictionary that the log uses has it,
   there's a warning on standard error, and not an error, so that a cut prints the same table.
-- Asking `table` or `cut` for a time after the last record of a log that has no `end` also gives a warning.
+- Asking `table`, `cut` or `check` for a time after the last record of a log that has no `end` also gives
+  a warning. A cut is still made, and has an `end` of its own, so reading the cut gives no warning.
 - In CSV, a time with no channels still has one row, and text that a spreadsheet would run gets a `'`.
 - A leap second (`:60`), or a time finer than a microsecond, is refused and not rounded.
 - A line is refused if it names a channel twice, or gives a value as stale since a time later than its own.
@@ -53,3 +45,10 @@
 - `pack` keeps a first or last record that changes nothing, if it's needed to show when the recording
   began or stopped.
 - A loss while nothing is current changes no snapshot, so it can't be seen in an expanded log.
+- `check` reads its rules before its log, so if both are wrong, it names the rule and exits with 2.
+- A rule's channel and unit have to be words that a dictionary could have, or the rule is malformed.
+- A VALUE such as `7` is a name to a channel that has states, and a number to one that has none.
+- A state that's named `undefined` is judged like any other. Only a raw number with no name is undecided.
+- With both `--from` and `--to`, even an empty log has instants to check, and every rule is unsure.
+- A cut up to the last microsecond of the year 9999 has no room for its `end`, so `check` needs `--to` to
+  cover all of its interval.
