@@ -1,4 +1,4 @@
-// Reads the words within one line of a log. README.md describes the format.
+// Reads the words within one line of a log or a rules file. README.md describes the formats.
 import ./dictionaries { Channel, Meaning, State }
 import ./exact { Number }
 import ./records { Value }
@@ -8,6 +8,25 @@ import ./times { Time }
 pub data Problem { message: Text }
 
 pub fn problem(message: Str) -> Problem { Problem { message } }
+
+// A blank line or a comment has no words.
+pub fn read_words(line: [u8]) -> List<Str> {
+  text = line.utf8() else fail problem("the line isn't UTF-8")
+
+  // Most lines are plain ASCII, and testing their bytes is faster.
+  if line.any(byte => byte < ' ' or byte > '~') and text.chars.any(char => is_forbidden(char)) {
+    fail problem("the line has a control character")
+  }
+
+  words = text.words().list()
+  if words.is_empty() or words[0].starts_with("#") { [] } else { words }
+}
+
+// The control characters but tab, and Unicode's line and paragraph separators. Several of them end
+// a line in other programs, so one could hide a record inside a comment.
+fn is_forbidden(char: Char) -> Bool {
+  (char < ' ' and char != '\t') or char is '\u{7f}'..='\u{9f}' | '\u{2028}' | '\u{2029}'
+}
 
 const name_bytes =
   ascii_set_where(byte => byte is 'a'..='z' | 'A'..='Z' | '0'..='9' | '_' | '-' | '.')
@@ -71,7 +90,7 @@ fn read_number(word: Str) -> Number {
   Number.read(word) else fail problem("'{word}' isn't a decimal number such as -0.25")
 }
 
-fn read_unit(word: Str) -> Text {
+pub fn read_unit(word: Str) -> Text {
   if word.chars.any(char => char.is_unsafe_to_print()) { fail problem("the unit can't be printed") }
 
   // A unit is free text, so it would swallow a setting that no plain space sets apart.

@@ -76,15 +76,8 @@ fn Reader.add_line(edit self, line: [u8]) {
       and (added.event is :loss) == (line.word_list()[1..] == ["loss"])
   }
 
-  text = line.utf8() else fail problem("the line isn't UTF-8")
-
-  // Most lines are plain ASCII, and testing their bytes is faster.
-  if line.any(byte => byte < ' ' or byte > '~') and text.chars.any(char => is_forbidden(char)) {
-    fail problem("the line has a control character")
-  }
-
-  words = text.words().list()
-  if words.is_empty() or words[0].starts_with("#") { return }
+  words = fields.read_words(line)
+  if words.is_empty() { return }
   if words[0] != "channel" { @finish_draft() }
 
   match words {
@@ -94,12 +87,6 @@ fn Reader.add_line(edit self, line: [u8]) {
     ["channel"] => fail problem("expected 'channel NAME'")
     else => @add_record(fields.read_time(words[0]), words[1..])
   }
-}
-
-// The control characters but tab, and Unicode's line and paragraph separators. Several of them end
-// a line in other programs, so one could hide a record inside a comment.
-fn is_forbidden(char: Char) -> Bool {
-  (char < ' ' and char != '\t') or char is '\u{7f}'..='\u{9f}' | '\u{2028}' | '\u{2029}'
 }
 
 fn Reader.begin_dictionary(edit self, name: Str) {
