@@ -102,3 +102,35 @@ fn Number.units_at(self, places: Size) -> big.Integer {
 
   units
 }
+
+pub fn Number.sign(self) -> Int { @units.sign() }
+
+// Returns -1, 0 or 1, as this number is less than, equal to or greater than the other.
+pub fn Number.compare(self, other: Number) -> Int {
+  places = max(@places, other.places)
+  @units_at(places).compare(other.units_at(places))
+}
+
+// Says how raw × scale + offset compares with a limit, without big arithmetic for each raw number.
+// The answer is the same for all those below `pivot`, and for all those above it.
+pub type Threshold { pivot: Int, below: Int, at_pivot: Int, above: Int }
+
+pub fn Threshold.new(scale: Number, offset: Number, limit: Number) -> Threshold {
+  places = max(max(scale.places, offset.places), limit.places)
+  (step, gap) = (scale.units_at(places), limit.units_at(places).sub(offset.units_at(places)))
+  division = gap.div_rem_floor(step) else {
+    order = -gap.sign()  // The scale is 0, so every value is the offset.
+    return Threshold { pivot: 0, below: order, at_pivot: order, above: order }
+  }
+
+  // If no raw number reaches the limit, they're all on one side of the nearest one.
+  nearest = if division.quotient.negative { Int.min_value() } else { Int.max_value() }
+  pivot = division.quotient.to_int() else nearest
+  at_pivot = step.mul_int(pivot).compare(gap)
+  Threshold { pivot, below: -step.sign(), at_pivot, above: step.sign() }
+}
+
+// Returns -1, 0 or 1, as the raw number's value is less than, equal to or greater than the limit.
+pub fn Threshold.compare(self, raw: Int) -> Int {
+  if raw < @pivot { @below } else if raw == @pivot { @at_pivot } else { @above }
+}

@@ -22,3 +22,23 @@ test "arithmetic agrees with the built-in Decimal" (scale: i16, raw: i32, offset
 
 type Tenths = Decimal(1)
 type Hundredths = Decimal(2)
+
+test "numbers compare by their values, whatever their places" {
+  expect number("0.70").compare(number("0.7")) == 0 and number("-0").compare(number("0.0")) == 0
+  expect number("-0.25").compare(number("-0.249")) == -1
+  expect number("10").compare(number("9.99999999999999999999999")) == 1
+}
+
+test "a threshold agrees with the arithmetic that it replaces" {
+  scale = number(each("0", "1", "-1", "0.1", "-0.25", "3", "0.0000000000000000000001"))
+  offset = number(each("0", "-180", "0.05"))
+  limits = ["0", "0.3", "-0.3", "-180", "9223372036854775807", "-9223372036854775808.5"]
+  (lowest, highest) = (Int.min_value(), Int.max_value())
+  raws = List.filled_by(9, i => i - 4) + [lowest, lowest + 1, highest - 1, highest]
+  for limit in limits.map(text => number(text)) {
+    threshold = Threshold.new(scale, offset, limit)
+    for raw in raws {
+      expect threshold.compare(raw) == scale.times(raw).plus(offset).compare(limit)
+    }
+  }
+}
