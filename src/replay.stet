@@ -29,6 +29,9 @@ pub fn Replay.advance(edit self, time: Time) {
   @time = time
 }
 
+// Returns the time of the next record. The snapshot stays as it is until then.
+pub fn Replay.next_time(self) -> Time? { @records.get(@played)?.time }
+
 // Applies the records from `start` on that are due by `time`, and returns where it stopped.
 fn play(records: [Record], start: Size, time: Time, edit snapshot: Snapshot) -> Size {
   proved require is_in_order(records) and start <= records.size
