@@ -56,3 +56,33 @@ test "a stretch goes on across dictionaries, each with its own scale" {
   ]
   expect verdicts_of(records) == "broken 10-29, ok 30-39, broken 40-49, unsure 50-90"
 }
+
+fn worst_of(rule: Str, records: [Str]) -> Text {
+  stretches_of(rule, records)
+    .filter_map(stretch => stretch.worst)
+    .map(worst => "{worst.reading.channel.show(worst.reading.raw)} at {Int(worst.time)}")
+    .join(", ")
+}
+
+test "the worst value depends on the operator, and is shown as it first was" {
+  records = [
+    "00: refresh coarse force=99",
+    "05: change force=5",
+    "20: change force=7",
+    "30: refresh fine force=-700",
+    "40: change force=-200",
+    "50: change force=-699",
+    "60: change force=-200",
+    "70: refresh coarse force=2",
+    "91: change force=99",
+  ]
+  expect worst_of("force {each("<", "<=")} 0", records) == "0.7 at 20"
+  expect worst_of("force {each(">", ">=")} 1", records) == "0.200 at 40"
+  expect worst_of("force = 1", records) == "0.5 at 10"
+  expect worst_of("force != 0.2", records) == "0.200 at 40, 0.200 at 60"
+}
+
+test "a value isn't the worst if it came while the rule didn't apply" {
+  records = ["00: refresh fine force=-900 spare=0", "20: change force=-400 spare=1", "30: loss"]
+  expect worst_of("force <= 0.3 while spare = 1", records) == "0.400 at 20"
+}

@@ -1,6 +1,7 @@
 // Judges a rule in one snapshot.
-import ./dictionaries { Dictionary }
+import ./dictionaries { Channel, Dictionary }
 import ./exact { Threshold }
+import ./readings { Reading }
 import ./records { Snapshot }
 import ./rules { Comparison, Operator, Rule }
 
@@ -20,12 +21,13 @@ table accepts(operator: Operator, order: Int) -> Bool {
 type RawTest = scaled(Operator, Threshold) | states(truths: Map<Int, Bool>)
 
 // A comparison that fits a dictionary. `position` is its channel's.
-type Fitted { position: Size, test: RawTest }
+type Fitted { position: Size, channel: Frozen<Channel>, test: RawTest }
 
 // Returns none if the comparison doesn't fit.
 fn fit(comparison: Comparison, dictionary: Dictionary) -> Fitted? {
-  position = try dictionary.channels.find_where(channel => channel.name == comparison.channel)
-  test: RawTest = match dictionary.channels[position].meaning {
+  position = try dictionary.channels.find_where(each => each.name == comparison.channel)
+  channel = dictionary.channels[position]
+  test: RawTest = match channel.meaning {
     :scaled(scale, offset, unit) => {
       if unit != comparison.unit { return none }
       :scaled(comparison.operator, Threshold.new(scale, offset, try comparison.number))
@@ -42,7 +44,7 @@ fn fit(comparison: Comparison, dictionary: Dictionary) -> Fitted? {
     }
   }
 
-  Fitted { position, test }
+  Fitted { position, channel: Frozen.of(channel), test }
 }
 
 pub fn fits(comparison: Comparison, dictionary: Dictionary) -> Bool {
@@ -82,4 +84,13 @@ pub fn Judge.verdict(self, snapshot: Snapshot) -> Verdict {
     (some(false), some(true)) => :broken
     else => :unsure
   }
+}
+
+// Returns the current value of the limit's channel, which any snapshot that breaks the rule has.
+pub fn Judge.reading(self, snapshot: Snapshot) -> Reading {
+  require snapshot.dictionary == @dictionary
+
+  fitted = @limit else panic("a broken limit fits")
+  :current(raw) = snapshot.values[fitted.position] else panic("a broken limit's value is current")
+  Reading { channel: fitted.channel, raw }
 }
