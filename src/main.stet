@@ -2,14 +2,17 @@
 import cli
 import io
 import system
+import ./check
 import ./cut
 import ./expand { Expansion }
 import ./pack
 import ./reader
 import ./records
 import ./report
+import ./rules { Rule }
 import ./schedule { Bounds, Schedule, Step }
 import ./times { Time }
+import ./verdicts { Verdict }
 import ./warnings
 import ./writer { Writer }
 
@@ -19,6 +22,7 @@ type Command =
   | expand(log: cli.FileOrDash)  // print the log as a full refresh for each record's time
   | pack(log: cli.FileOrDash)  // print the log with only what changes
   | cut(log: cli.FileOrDash, Interval)  // print an interval as a log of its own
+  | check(log: cli.FileOrDash, CheckOptions)  // report when rules were broken, or can't be judged
 
 Command is cli.Cli
 
@@ -55,6 +59,16 @@ data Interval {
 
 Interval is cli.Cli { from as "--from TIME", to as "--to TIME" }
 
+data CheckOptions {
+  rules: cli.File,  // the rules, one on each line
+  from: Time?,      // start here, and not at the first record
+  to: Time?,        // stop here, and not at the last record
+} where from is not some(first) or first <= (to else first), "--from is later than --to"
+
+CheckOptions is cli.Cli {
+  rules as "--rules FILE", from as "--from TIME", to as "--to TIME"
+}
+
 data Failure { exit_code: u8, message: Text }
 
 // The whole log is read first, so nothing is printed from one that turns out to be damaged.
@@ -67,6 +81,22 @@ fn load(file: cli.FileOrDash) -> records.Log {
     name = if file.file() is none { "standard input" } else { file.text() }
     fail Failure { exit_code: 1, message: "{name}, line {e.line}: {e.message}" }
   }
+}
+
+fn load_rules(file: cli.File) -> List<Rule> {
+  bytes = io.reader(file.path()).read_all() catch e {
+    fail Failure { exit_code: 2, message: "{e}" }
+  }
+
+  found = rules.read(bytes) catch e {
+    fail Failure { exit_code: 2, message: "{file.text()}, line {e.line}: {e.message}" }
+  }
+
+  if found.is_empty() {
+    fail Failure { exit_code: 2, message: "{file.text()} has no rules" }
+  }
+
+  found
 }
 
 fn warn(warning: Str) { Log.line("armlog: warning: {system.unquoted_line(warning)}") }
@@ -92,13 +122,36 @@ fn print_cut(log: records.Log, interval: Interval, add: fn([u8]) fails io.Error)
   writer.write_all(cut.cut(log, interval.from, interval.to), add)
 }
 
-fn run(command: Command, add: fn([u8]) fails io.Error) {
+table exit_code_for(overall: Verdict) -> u8 {
+  :ok     => 0
+  :broken => 4
+  :unsure => 5
+}
+
+fn print_check(
+  file: cli.FileOrDash,
+  options: CheckOptions,
+  add: fn([u8]) fails io.Error,
+) -> Verdict {
+  limits = load_rules(options.rules)
+  log = load(file)
+  (from, to) = check.interval(log, Bounds { from: options.from, to: options.to })
+    else fail Failure { exit_code: 2, message: "the interval has no instant to check" }
+
+  check.write_report(log, limits, from, to, add)
+}
+
+// Returns the exit code, unless output is lost.
+fn run(command: Command, add: fn([u8]) fails io.Error) -> u8 {
   match command {
     :table(file, options) => print_table(load(file), options, add)
     :expand(file) => print_expanded(load(file), add)
     :pack(file) => writer.write_all(pack.pack(load(file)), add)
     :cut(file, interval) => print_cut(load(file), interval, add)
+    :check(file, options) => return exit_code_for(print_check(file, options, add))
   }
+
+  0
 }
 
 fn report_error(exit_code: u8, message: Str) -> u8 {
@@ -107,12 +160,13 @@ fn report_error(exit_code: u8, message: Str) -> u8 {
 
 fn main() -> u8 {
   command = cli.read<Command>("armlog") catch e { return cli.report(e) }
-  io.with_stdout(add => run(command, add)) catch e {
+  var exit_code: u8 = 0
+  io.with_stdout(add => { exit_code = run(command, add) }) catch e {
     return match e {
       Failure(failure) => report_error(failure.exit_code, failure.message)
       io.Error(reason) => report_error(3, "the output is incomplete: {reason}")
     }
   }
 
-  0
+  exit_code
 }

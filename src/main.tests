@@ -357,12 +357,14 @@ test "every command refuses a damaged log, and names the file and the line" (
   early = stamp(first_micro)
   with_tool(() => {
     write_file("bad.log", log.bytes)
+    write_file("limits.txt", "a < 1")
     for command in [
       "table --at {early}",
       "table --csv",
       "expand",
       "pack",
       "cut --from {early} --to {early}",
+      "check --rules limits.txt --from {early} --to {early}",
     ] {
       result = run_command("{command} bad.log")
       expect result.exit_code == 1 and result.stdout == ""
@@ -392,5 +394,184 @@ test "a reader that goes away ends the tool with 141" with scenarios {
     process = start_command("table arm.log")
     process.close_output()
     expect process.wait_for_exit(1m) == 141
+  })
+}
+
+// Checks the log against these rules.
+fn checked(limits: Str, log: [u8] = maneuver, options: Str = "") -> CommandResult {
+  write_file("limits.txt", limits)
+  write_file("checked.log", log)
+  run_command("check checked.log --rules limits.txt {options}".trim())
+}
+
+test "a check lists each rule's broken and unsure stretches" with scenarios {
+  with_tool(() => {
+    result = checked(
+      "# Limits for this maneuver\nshoulder   <=\t14 deg\n\nelbow >= -46 deg\ngrip != captured\n"
+    )
+    expect result.exit_code == 4 and result.stderr == ""
+    expect result.stdout == """
+      rule shoulder <= 14 deg
+      unsure 2027-01-07T10:00:07.000Z 2027-01-07T10:00:12.000Z 5.000000
+      broken 2027-01-07T10:00:12.000Z 2027-01-07T10:00:22.000Z 10.000000 14.10 2027-01-07T10:00:12.000Z
+      unsure 2027-01-07T10:00:22.000Z 2027-01-07T10:00:24.000Z 2.000000
+      broken 2027-01-07T10:00:24.000Z 2027-01-07T10:00:30.000Z 6.000000 14.125 2027-01-07T10:00:24.000Z
+      total ok 7.000000 broken 16.000000 unsure 7.000000
+      rule elbow >= -46 deg
+      unsure 2027-01-07T10:00:07.000Z 2027-01-07T10:00:18.000Z 11.000000
+      broken 2027-01-07T10:00:18.000Z 2027-01-07T10:00:22.000Z 4.000000 -47.00 2027-01-07T10:00:18.000Z
+      unsure 2027-01-07T10:00:22.000Z 2027-01-07T10:00:30.000Z 8.000000
+      total ok 7.000000 broken 4.000000 unsure 19.000000
+      rule grip != captured
+      unsure 2027-01-07T10:00:00.000Z 2027-01-07T10:00:30.000Z 30.000000
+      broken 2027-01-07T10:00:30.000Z 2027-01-07T10:00:30.000Z 0.000000 captured 2027-01-07T10:00:30.000Z
+      total ok 0.000000 broken 0.000000 unsure 30.000000
+
+      """
+  })
+}
+
+test "a rule with a condition is unsure only when that matters" with scenarios {
+  log = """
+    dictionary d
+      channel rate scale=0.1 unit=deg/s
+      channel brake 0=released 1=engaged
+    2027-01-07T10:00:00Z refresh d rate=0 brake=1
+    2027-01-07T10:00:01Z change rate=6
+    2027-01-07T10:00:01.25Z change brake=0
+    2027-01-07T10:00:03Z loss
+    2027-01-07T10:00:04Z change rate=5
+    2027-01-07T10:00:05Z change rate=9
+    2027-01-07T10:00:06Z change brake=7
+    2027-01-07T10:00:07Z change brake=0
+    2027-01-07T10:00:08Z change brake=1
+
+    """
+  with_tool(() => {
+    result = checked("brake = released while rate > 0.5 deg/s\n", log)
+    expect result.exit_code == 4 and result.stderr == ""
+    expect result.stdout == """
+      rule brake = released while rate > 0.5 deg/s
+      broken 2027-01-07T10:00:01.000Z 2027-01-07T10:00:01.250Z 0.250000 engaged 2027-01-07T10:00:01.000Z
+      unsure 2027-01-07T10:00:03.000Z 2027-01-07T10:00:04.000Z 1.000000
+      unsure 2027-01-07T10:00:05.000Z 2027-01-07T10:00:07.000Z 2.000000
+      broken 2027-01-07T10:00:08.000Z 2027-01-07T10:00:08.000Z 0.000000 engaged 2027-01-07T10:00:08.000Z
+      total ok 4.750000 broken 0.250000 unsure 3.000000
+
+      """
+  })
+}
+
+test "a check misses no instant, and follows a stretch across dictionaries" with scenarios {
+  log = """
+    dictionary coarse
+      channel force scale=0.1 unit=N
+    dictionary fine
+      channel force scale=0.001 unit=N
+    dictionary imperial
+      channel force unit=lbf
+    2027-01-07T10:00:00Z refresh coarse force=3
+    2027-01-07T10:00:01Z change force=999
+    2027-01-07T10:00:01Z change force=2
+    2027-01-07T10:00:02Z change force=4
+    2027-01-07T10:00:02.000001Z change force=3
+    2027-01-07T10:00:03Z change force=5
+    2027-01-07T10:00:04Z change force=7
+    2027-01-07T10:00:05Z refresh fine force=700
+    2027-01-07T10:00:06Z change force=301
+    2027-01-07T10:00:07Z refresh imperial force=0
+    2027-01-07T10:00:08Z refresh fine force=-250
+    2027-01-07T10:00:10Z change force=0
+
+    """
+  with_tool(() => {
+    result = checked("force <= 0.3 N\nforce > -0.25 N\n", log)
+    expect result.exit_code == 4 and result.stderr == ""
+    expect result.stdout == """
+      rule force <= 0.3 N
+      broken 2027-01-07T10:00:02.000Z 2027-01-07T10:00:02.000001Z 0.000001 0.4 2027-01-07T10:00:02.000Z
+      broken 2027-01-07T10:00:03.000Z 2027-01-07T10:00:07.000Z 4.000000 0.7 2027-01-07T10:00:04.000Z
+      unsure 2027-01-07T10:00:07.000Z 2027-01-07T10:00:08.000Z 1.000000
+      total ok 4.999999 broken 4.000001 unsure 1.000000
+      rule force > -0.25 N
+      unsure 2027-01-07T10:00:07.000Z 2027-01-07T10:00:08.000Z 1.000000
+      broken 2027-01-07T10:00:08.000Z 2027-01-07T10:00:10.000Z 2.000000 -0.250 2027-01-07T10:00:08.000Z
+      total ok 7.000000 broken 2.000000 unsure 1.000000
+
+      """
+  })
+}
+
+test "a check starts and stops where it's asked to" with scenarios {
+  with_tool(() => {
+    result = checked(
+      "shoulder < 14.1 deg\nbrake = released\n",
+      options: "--from 2027-01-07T10:00:13Z --to 2027-01-07T10:00:18Z",
+    )
+    expect result.exit_code == 4 and result.stderr == ""
+    expect result.stdout == """
+      rule shoulder < 14.1 deg
+      broken 2027-01-07T10:00:13.000Z 2027-01-07T10:00:18.000Z 5.000000 14.10 2027-01-07T10:00:13.000Z
+      total ok 0.000000 broken 5.000000 unsure 0.000000
+      rule brake = released
+      unsure 2027-01-07T10:00:13.000Z 2027-01-07T10:00:18.000Z 5.000000
+      total ok 0.000000 broken 0.000000 unsure 5.000000
+
+      """
+  })
+}
+
+test "a check is exact at 64 bits, and stops just before an end" with scenarios {
+  log = """
+    dictionary d
+      channel count
+      channel brake 0=released 1=engaged
+    2027-01-07T10:00:00Z refresh d count=9223372036854775806 brake=1
+    2027-01-07T10:00:02Z change brake=0
+    2027-01-07T10:00:05.000001Z end
+
+    """
+  with_tool(() => {
+    write_file(
+      "limits.txt",
+      "count < 9223372036854775807\ncount = 9223372036854775806.0 while brake = engaged",
+    )
+    result = run_command("check - --rules limits.txt", input: log)
+    expect result.exit_code == 0 and result.stderr == ""
+    expect result.stdout == """
+      rule count < 9223372036854775807
+      total ok 5.000000 broken 0.000000 unsure 0.000000
+      rule count = 9223372036854775806.0 while brake = engaged
+      total ok 5.000000 broken 0.000000 unsure 0.000000
+
+      """
+  })
+}
+
+test "a check refuses wrong rules, and an interval with no instant" with scenarios {
+  with_tool(() => {
+    refused = checked("shoulder <= 14 deg\n# The brake\nbrake < engaged\n")
+    expect refused == CommandResult {
+      exit_code: 2,
+      stderr: "armlog: limits.txt, line 3: 'engaged' isn't a decimal number, and a name needs = or != and no unit\n",
+    }
+
+    expect checked("# none\n\n")
+      == CommandResult { exit_code: 2, stderr: "armlog: limits.txt has no rules\n" }
+    expect usage_error("check arm.log").contains("--rules is needed")
+    expect usage_error("check arm.log --rules missing").contains("no such file")
+
+    write_file("limits.txt", "shoulder <= 14 deg\n")
+    (early, late) = ("2027-01-07T09:59:59.999999Z", "2027-01-07T10:00:30.000001Z")
+    for arguments in ["-", "- --from {early}", "arm.log --from {late}", "arm.log --to {early}"] {
+      expect usage_error("check {arguments} --rules limits.txt").contains("has no instant")
+    }
+
+    expect usage_error("check arm.log --rules limits.txt --from {late} --to {early}")
+      .contains("--from is later than --to")
+    for time in [early, stamp(first_micro)] {
+      expect checked("a < 1", "{time} end\n")
+        == CommandResult { exit_code: 2, stderr: "armlog: the interval has no instant to check\n" }
+    }
   })
 }
