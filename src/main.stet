@@ -138,6 +138,7 @@ fn print_check(
   (from, to) = check.interval(log, Bounds { from: options.from, to: options.to })
     else fail Failure { exit_code: 2, message: "the interval has no instant to check" }
 
+  for warning in warnings.for_check(log, limits, to) { warn(warning) }
   check.write_report(log, limits, from, to, add)
 }
 

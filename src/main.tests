@@ -575,3 +575,45 @@ test "a check refuses wrong rules, and an interval with no instant" with scenari
     }
   })
 }
+
+test "a check warns of a comparison that fits no dictionary" with scenarios {
+  with_tool(() => {
+    bounds = "--from 2027-01-07T10:00:00Z --to 2027-01-07T10:00:05Z"
+    expect checked("shoulder <= 90 rad\nbrake != engagd\n", options: bounds) == CommandResult {
+      exit_code: 5,
+      stdout: """
+        rule shoulder <= 90 rad
+        unsure 2027-01-07T10:00:00.000Z 2027-01-07T10:00:05.000Z 5.000000
+        total ok 0.000000 broken 0.000000 unsure 5.000000
+        rule brake != engagd
+        unsure 2027-01-07T10:00:00.000Z 2027-01-07T10:00:05.000Z 5.000000
+        total ok 0.000000 broken 0.000000 unsure 5.000000
+
+        """,
+      stderr: """
+        armlog: warning: no dictionary that the log uses has a channel 'shoulder' that fits 'shoulder <= 90 rad'
+        armlog: warning: no dictionary that the log uses has a channel 'brake' that fits 'brake != engagd'
+
+        """,
+    }
+
+    // The log uses grip's dictionary, though not in this interval.
+    expect checked("grip = open", options: bounds).stderr == ""
+
+    result = checked("shoulder < 90 deg while wrist > 0", options: bounds)
+    expect result.exit_code == 0 and result.stderr.contains("'wrist'")
+  })
+}
+
+test "a check warns if it runs past the last record of a log that has no end" with scenarios {
+  with_tool(() => {
+    late = "--from 2027-01-07T10:00:30Z --to 2027-01-07T10:00:31Z"
+    expect checked("grip = captured", options: late) == CommandResult {
+      stdout: "rule grip = captured\ntotal ok 1.000000 broken 0.000000 unsure 0.000000\n",
+      stderr: "armlog: warning: the log stops at 2027-01-07T10:00:30.000Z, so later verdicts assume that nothing changed\n",
+    }
+
+    ended = checked("grip = captured", concat([maneuver, "2027-01-07T10:00:30.5Z end\n"]), late)
+    expect ended.exit_code == 5 and ended.stderr == ""
+  })
+}

@@ -39,6 +39,10 @@ pub Rule is Shown {
   }
 }
 
+pub fn Rule.comparisons(self) -> List<Comparison> {
+  if @condition is some(condition) { [@limit, condition] } else { [@limit] }
+}
+
 pub fn read(bytes: [u8]) -> List<Rule> {
   var rules = List<Rule>()
   for index, line in (bytes.strip_prefix("\u{feff}") else bytes).split('\n').list() {
