@@ -2,8 +2,10 @@
 import csv
 import time
 import server/scenarios { CommandResult, run_command, start_command, write_file }
+import ./check_model
 import ./damage { Damage, Fault, damaged }
 import ./model { Model, stamp }
+import ./rule_sketches { RuleSketch, steadied }
 import ./sketches { Gap, Pick, Sketch, first_micro, last_micro, names, pick, times_around }
 
 const maneuver: [u8] = embed "../examples/maneuver.log"
@@ -616,4 +618,94 @@ test "a check warns if it runs past the last record of a log that has no end" wi
     ended = checked("grip = captured", concat([maneuver, "2027-01-07T10:00:30.5Z end\n"]), late)
     expect ended.exit_code == 5 and ended.stderr == ""
   })
+}
+
+fn rules_text(limits: [check_model.Rule]) -> Text { limits.map(rule => rule.words()).join("\n") }
+
+fn expect_report(
+  result: CommandResult,
+  model: Model,
+  limits: [check_model.Rule],
+  from: Int,
+  to: Int,
+) {
+  expected = limits.map(rule => rule.report(model, from, to)).join("")
+  expect result.stdout == expected
+  expect result.exit_code
+    == if expected.contains("\nbroken ") {
+      4
+    } else if expected.contains("\nunsure ") {
+      5
+    } else {
+      0
+    }
+}
+
+fn misfit_warnings(model: Model, limits: [check_model.Rule]) -> Text {
+  used = model.lines.filter_map(((_, line)) => line.book()).flat_map(book => book.channels)
+  var warnings = ""
+  for rule in limits {
+    for given in [some(rule.limit), rule.condition] {
+      if given is some(comparison) and not used.any(channel => comparison.fits(channel)) {
+        warnings.add("armlog: warning: no dictionary that the log uses has a channel ")
+        warnings.add("'{comparison.channel}' that fits '{comparison.words()}'\n")
+      }
+    }
+  }
+
+  warnings
+}
+
+test "a check matches the model, and so do those of the packed and expanded logs" (
+  given: Sketch,
+  drawn: [RuleSketch; 4],
+) with scenarios {
+  with_tool(
+    () => for sketch in [given, steadied(given)] {
+      (model, limits) = (sketch.model(), drawn.map(rule => rule.rule(sketch)))
+      times = model.record_times()
+      (from, last) = (times.first() else 0, times.last() else 0)
+      to = if model.book_at(last) is none { last - 1 } else { last }
+      for log in [
+        sketch.text(),
+        output("pack -", sketch.text()),
+        output("expand -", sketch.text()),
+      ] {
+        result = checked(rules_text(limits), log)
+        if from <= to {
+          expect_report(result, model, limits, from, to)
+        } else {
+          expect result.exit_code == 2 and result.stdout == ""
+        }
+      }
+    }
+  )
+}
+
+test "a check of any interval matches the model, and so does that of a cut" (
+  given: Sketch,
+  drawn: [RuleSketch; 4],
+  ends: [(Pick, Gap); 2],
+) with scenarios {
+  with_tool(
+    () => for sketch in [given, steadied(given)] {
+      (model, limits) = (sketch.model(), drawn.map(rule => rule.rule(sketch)))
+      (a, b) = (time_near(model, ends[0].0, ends[0].1), time_near(model, ends[1].0, ends[1].1))
+      (from, to) = (min(a, b), max(a, b))
+      bounds = "--from {stamp(from)} --to {stamp(to)}"
+      result = checked(rules_text(limits), sketch.text(), bounds)
+      expect_report(result, model, limits, from, to)
+      expect result.stderr
+        == misfit_warnings(model, limits)
+          + expected_warning(sketch.text(), to, "later verdicts assume")
+
+      // A cut's own first and last records give its interval, unless there's no time left for its
+      // end.
+      piece = run_command("cut - {bounds}", input: sketch.text()).stdout
+      expect_report(checked(rules_text(limits), piece, bounds), model, limits, from, to)
+      if to < last_micro {
+        expect_report(checked(rules_text(limits), piece), model, limits, from, to)
+      }
+    }
+  )
 }

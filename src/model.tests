@@ -27,9 +27,9 @@ pub fn stamp(micros: Int) -> Text {
   time.format(Moment.checked_from_micros(micros) else panic("that's a time"))
 }
 
-fn Amount.units_at(self, places: Int) -> i128 { i128(@units) * 10.pow(places - @places) }
+pub fn Amount.units_at(self, places: Int) -> i128 { i128(@units) * 10.pow(places - @places) }
 
-fn Channel.shown(self, raw: Int) -> Text {
+pub fn Channel.shown(self, raw: Int) -> Text {
   match @meaning {
     :scaled(given_scale, given_offset, _) => {
       scale = given_scale else Amount { units: 1, places: 0 }
@@ -47,7 +47,7 @@ fn Channel.shown(self, raw: Int) -> Text {
   }
 }
 
-fn Channel.unit(self) -> Text {
+pub fn Channel.unit(self) -> Text {
   if @meaning is :scaled(_, _, unit) { unit } else { "" }
 }
 
@@ -70,7 +70,7 @@ pub fn Model.book_at(self, now: Int) -> Book? {
 }
 
 // Finds the channel's latest report, and the first loss that followed it.
-fn Model.entry_at(self, now: Int, name: Str) -> Entry {
+pub fn Model.entry_at(self, now: Int, name: Str) -> Entry {
   var entry = Entry.unknown, lost_at: Int? = none
   for _, (time, line) in reverse @lines {
     if time > now { continue }

@@ -49,7 +49,7 @@ pub type Steps = List<Step> where it.size <= 28
 
 pub data Sketch { start: Micros, books: [BookSketch; 3], defines_late: Bool, steps: Steps }
 
-fn Raw.number(self) -> Int {
+pub fn Raw.number(self) -> Int {
   match self {
     :small(number) => number
     :large(number) => number
@@ -77,7 +77,7 @@ fn MeaningSketch.meaning(self) -> Meaning {
   }
 }
 
-fn Sketch.book(self, choice: Int) -> Book {
+pub fn Sketch.book(self, choice: Int) -> Book {
   (name, sketch) = (pick(names, choice % 3), pick(@books, choice))
   channels = List.filled_by(4 - sketch.spare, i => Channel {
     name: pick(names, sketch.first_name + i),
