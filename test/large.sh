@@ -40,6 +40,21 @@ for log in cut expanded packed; do
   cmp original.csv $log.csv
 done
 
+# Runs a check that has to find a rule broken.
+check() { "$PROGRAM" check "$@" --rules limits.txt || test $? -eq 4; }
+
+printf 'c1 < 100\nc2 >= -150 while c0 = on\nc4 != off\n' > limits.txt
+check arm.log > original.txt
+for verdict in broken unsure; do grep -q "^$verdict " original.txt; done
+for log in expanded packed; do
+  check $log.log > $log.txt
+  cmp original.txt $log.txt
+done
+
+check arm.log --from $from --to $to > interval.txt
+check cut.log > cut.txt
+cmp interval.txt cut.txt
+
 test "$(wc -l < packed.log)" -lt "$(wc -l < arm.log)"
 
 "$PROGRAM" table arm.log > every_record.txt

@@ -34,6 +34,9 @@ expect_text err 'damaged.log, line 1'
 expect_exit 2 "$PROGRAM" table missing
 expect_text err 'no such file or folder'
 
+echo 'elbow < 1 deg' > limits.txt
+expect_exit 4 "$PROGRAM" check arm.log --rules limits.txt
+
 # A cut that was only partly written could pass for a whole one, so the exit code has to tell.
 if [ -w /dev/full ]; then
   cut_to_full_disk() {
@@ -41,6 +44,10 @@ if [ -w /dev/full ]; then
   }
   expect_exit 3 cut_to_full_disk
   expect_text err 'the output is incomplete'
+
+  # A lost report comes before what it would have said.
+  check_to_full_disk() { "$PROGRAM" check arm.log --rules limits.txt > /dev/full; }
+  expect_exit 3 check_to_full_disk
 fi
 
 expect_exit 0 "$PROGRAM" --help
