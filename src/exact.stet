@@ -111,11 +111,21 @@ pub fn Number.compare(self, other: Number) -> Int {
   @units_at(places).compare(other.units_at(places))
 }
 
+// How far raw × scale + offset is above the limit, in the last place of any of the three.
+pub spec fn excess(scale: Number, offset: Number, limit: Number, raw: Int) -> Int {
+  places = max(max(scale.places, offset.places), limit.places)
+  scale.shifted(places) * raw + offset.shifted(places) - limit.shifted(places)
+}
+
 // Says how raw × scale + offset compares with a limit, without big arithmetic for each raw number.
 // The answer is the same for all those below `pivot`, and for all those above it.
 pub type Threshold { pivot: Int, below: Int, at_pivot: Int, above: Int }
 
 pub fn Threshold.new(scale: Number, offset: Number, limit: Number) -> Threshold {
+  claim every raw: Int {
+    result.compare(raw) == excess(scale, offset, limit, raw).sign()
+  }
+
   places = max(max(scale.places, offset.places), limit.places)
   (step, gap) = (scale.units_at(places), limit.units_at(places).sub(offset.units_at(places)))
   division = gap.div_rem_floor(step) else {
