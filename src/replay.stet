@@ -30,7 +30,19 @@ pub fn Replay.advance(edit self, time: Time) {
 }
 
 // Returns the time of the next record. The snapshot stays as it is until then.
-pub fn Replay.next_time(self) -> Time? { @records.get(@played)?.time }
+pub fn Replay.next_time(self) -> Time? {
+  claim result is not some(next) or next > @time
+  claim every time: Time {
+    if @time <= time and (result is not some(next) or time < next) {
+      snapshot_at(@records, time) == @snapshot
+    }
+  } by {
+    same_records_are_due(@records, @played, @time, time)
+    same_records_are_due(@records, @played, time, time)
+  }
+
+  @records.get(@played)?.time
+}
 
 // Applies the records from `start` on that are due by `time`, and returns where it stopped.
 fn play(records: [Record], start: Size, time: Time, edit snapshot: Snapshot) -> Size {

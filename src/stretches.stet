@@ -1,10 +1,10 @@
 // Divides an interval into stretches that each have one verdict on a rule.
 import ./readings { Reading }
-import ./records { Log }
+import ./records { Log, Record, snapshot_at }
 import ./replay { Replay }
 import ./rules { Operator, Rule }
 import ./times { Time }
-import ./verdicts { Judge, Verdict }
+import ./verdicts { Judge, Verdict, verdict_in }
 
 // `first` and `last` are both inside the stretch. Only one that's broken has a `worst`.
 pub data Stretch { verdict: Verdict, first: Time, last: Time, worst: Worst? = none }
@@ -12,13 +12,60 @@ pub data Stretch { verdict: Verdict, first: Time, last: Time, worst: Worst? = no
 // The value that broke a limit most, and the first time that the channel had it.
 pub data Worst { reading: Reading, time: Time }
 
+pub spec fn verdict_at(records: [Record], rule: Rule, time: Time) -> Verdict {
+  verdict_in(rule, snapshot_at(records, time))
+}
+
+pub spec fn Stretch.has(self, time: Time) -> Bool { @first <= time <= @last }
+
+// Whether the stretch has an instant, and its verdict is that of each one.
+pub spec fn Stretch.has_its_verdict(self, records: [Record], rule: Rule) -> Bool {
+  @first <= @last and every time: Time {
+    if @has(time) { verdict_at(records, rule, time) == @verdict }
+  }
+}
+
+// Whether each stretch starts just after the one before, and has another verdict.
+pub spec fn are_whole(stretches: [Stretch], from: Time, to: Time) -> Bool {
+  stretches.size > 0
+    and stretches[0].first == from
+    and stretches[stretches.size - 1].last == to
+    and every i in 1..stretches.size {
+      Int(stretches[i].first) == Int(stretches[i - 1].last) + 1
+        and stretches[i].verdict != stretches[i - 1].verdict
+    }
+}
+
 // Both `from` and `to` are inside the interval.
 pub fn find(log: Log, rule: Rule, from: Time, to: Time) -> List<Stretch> {
   require from <= to
 
+  claim are_whole(result, from, to)
+  claim every stretch in result { stretch.has_its_verdict(log.records, rule) }
+
+  // No instant is left out, however brief.
+  claim every time: Time {
+    if from <= time <= to {
+      any stretch in result {
+        stretch.has(time) and stretch.verdict == verdict_at(log.records, rule, time)
+      }
+    }
+  } by {
+    one_has_it(result, from, to, time)
+  }
+
   var stretches = List<Stretch>(), replay = Replay.new(log, from)
   var judges = Map<Text, Judge>()  // by the dictionary's name, which is unique in a log
   loop {
+    invariant replay.records == log.records and replay.time <= to
+    invariant every _, known in judges { known.rule == rule }
+    invariant every stretch in stretches { stretch.has_its_verdict(log.records, rule) }
+    invariant if stretches.last() is some(open) {
+      are_whole(stretches, from, open.last) and Int(replay.time) == Int(open.last) + 1
+    } else {
+      replay.time == from
+    }
+
     dictionary = replay.snapshot.dictionary
     judge = judges.get_or_insert_by(dictionary?.name else "", () => Judge.new(rule, dictionary))
     piece = next_piece(edit replay, judge, to)
@@ -30,12 +77,22 @@ pub fn find(log: Log, rule: Rule, from: Time, to: Time) -> List<Stretch> {
 
 // Plays on until the verdict or the dictionary changes, and returns the stretch before that.
 fn next_piece(edit replay: Replay, judge: Judge, to: Time) -> Stretch {
+  proved require replay.time <= to
+  claim replay.records == old replay.records
+  claim result.first == old replay.time and result.last <= to
+  claim result.last == to or Int(replay.time) == Int(result.last) + 1
+  claim result.has_its_verdict(replay.records, judge.rule)
+
   var piece = Stretch { verdict: judge.verdict(replay.snapshot), first: replay.time, last: to }
   if piece.verdict is :broken {
     piece.worst = Worst { reading: judge.reading(replay.snapshot), time: replay.time }
   }
 
   while replay.next_time() is some(time) and time <= to {
+    invariant replay.records == old replay.records and replay.time <= to
+    invariant piece.first == old replay.time and piece.last == to
+    invariant Stretch { ..piece, last: replay.time }.has_its_verdict(replay.records, judge.rule)
+
     replay.advance(time)
     if replay.snapshot.dictionary != judge.dictionary
         or judge.verdict(replay.snapshot) != piece.verdict {
@@ -68,4 +125,14 @@ fn extend(edit stretches: List<Stretch>, take piece: Stretch, operator: Operator
 
 fn Worst.update(edit self, later: Worst, operator: Operator) {
   if later.reading.is_worse_than(@reading, operator) { self = later }
+}
+
+proof fn one_has_it(stretches: [Stretch], from: Time, to: Time, time: Time) {
+  require are_whole(stretches, from, to), from <= time <= to
+  claim any stretch in stretches { stretch.has(time) }
+
+  last = stretches.size - 1
+  if time < stretches[last].first {
+    one_has_it(stretches[..last], from, stretches[last - 1].last, time)
+  }
 }
