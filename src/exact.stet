@@ -10,6 +10,13 @@ pub spec fn Number.shifted(self, places: Int) -> Int {
   @units.value() * 10.power(max(places - @places, 0))
 }
 
+pub proof fn shifts_add_up(number: Number, places: Int, more: Int) {
+  require number.places <= places <= more
+  claim number.shifted(more) == number.shifted(places) * 10.power(more - places)
+
+  power_of_sum(10, places - number.places, more - places)
+}
+
 // Whether the text is `units` in decimal, with a point before its last `places` digits.
 pub spec fn spells(text: [u8], units: Int, places: Int) -> Bool {
   if places <= 0 { return parsed_int(text) == units }
@@ -103,10 +110,17 @@ fn Number.units_at(self, places: Size) -> big.Integer {
   units
 }
 
-pub fn Number.sign(self) -> Int { @units.sign() }
+pub fn Number.sign(self) -> Int {
+  claim every places: Int { result == @shifted(places).sign() }
+
+  @units.sign()
+}
 
 // Returns -1, 0 or 1, as this number is less than, equal to or greater than the other.
 pub fn Number.compare(self, other: Number) -> Int {
+  claim result
+    == (@shifted(max(@places, other.places)) - other.shifted(max(@places, other.places))).sign()
+
   places = max(@places, other.places)
   @units_at(places).compare(other.units_at(places))
 }

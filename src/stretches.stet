@@ -1,10 +1,10 @@
 // Divides an interval into stretches that each have one verdict on a rule.
-import ./readings { Reading }
+import ./readings { Reading, is_worse, readings_are_ordered }
 import ./records { Log, Record, snapshot_at }
 import ./replay { Replay }
 import ./rules { Operator, Rule }
 import ./times { Time }
-import ./verdicts { Judge, Verdict, verdict_in }
+import ./verdicts { Judge, Verdict, reading_in, verdict_in }
 
 // `first` and `last` are both inside the stretch. Only one that's broken has a `worst`.
 pub data Stretch { verdict: Verdict, first: Time, last: Time, worst: Worst? = none }
@@ -25,6 +25,27 @@ pub spec fn Stretch.has_its_verdict(self, records: [Record], rule: Rule) -> Bool
   }
 }
 
+spec fn reading_at(records: [Record], rule: Rule, time: Time) -> Reading? {
+  reading_in(rule.limit, snapshot_at(records, time))
+}
+
+// Whether the value at this time is no worse, and is better if it came earlier.
+spec fn Worst.stands_against(self, records: [Record], rule: Rule, time: Time) -> Bool {
+  reading_at(records, rule, time) is some(other)
+    and not is_worse(other, @reading, rule.limit.operator)
+    and (time >= @time or is_worse(@reading, other, rule.limit.operator))
+}
+
+pub spec fn Stretch.has_its_worst(self, records: [Record], rule: Rule) -> Bool {
+  worst = @worst else return @verdict is not :broken
+  @verdict is :broken
+    and @has(worst.time)
+    and reading_at(records, rule, worst.time) == worst.reading
+    and every time: Time {
+      if @has(time) { worst.stands_against(records, rule, time) }
+    }
+}
+
 // Whether each stretch starts just after the one before, and has another verdict.
 pub spec fn are_whole(stretches: [Stretch], from: Time, to: Time) -> Bool {
   stretches.size > 0
@@ -42,6 +63,7 @@ pub fn find(log: Log, rule: Rule, from: Time, to: Time) -> List<Stretch> {
 
   claim are_whole(result, from, to)
   claim every stretch in result { stretch.has_its_verdict(log.records, rule) }
+  claim every stretch in result { stretch.has_its_worst(log.records, rule) }
 
   // No instant is left out, however brief.
   claim every time: Time {
@@ -60,6 +82,7 @@ pub fn find(log: Log, rule: Rule, from: Time, to: Time) -> List<Stretch> {
     invariant replay.records == log.records and replay.time <= to
     invariant every _, known in judges { known.rule == rule }
     invariant every stretch in stretches { stretch.has_its_verdict(log.records, rule) }
+    invariant every stretch in stretches { stretch.has_its_worst(log.records, rule) }
     invariant if stretches.last() is some(open) {
       are_whole(stretches, from, open.last) and Int(replay.time) == Int(open.last) + 1
     } else {
@@ -70,6 +93,12 @@ pub fn find(log: Log, rule: Rule, from: Time, to: Time) -> List<Stretch> {
     judge = judges.get_or_insert_by(dictionary?.name else "", () => Judge.new(rule, dictionary))
     piece = next_piece(edit replay, judge, to)
     is_last = piece.last == to
+    prove if stretches.last() is some(open) and open.verdict == piece.verdict {
+      joined(open, piece, rule.limit.operator).has_its_worst(log.records, rule)
+    } by {
+      joining_keeps_the_worst(stretches[stretches.size - 1], piece, log.records, rule)
+    }
+
     extend(edit stretches, piece, rule.limit.operator)
     if is_last { return stretches }
   }
@@ -82,6 +111,7 @@ fn next_piece(edit replay: Replay, judge: Judge, to: Time) -> Stretch {
   claim result.first == old replay.time and result.last <= to
   claim result.last == to or Int(replay.time) == Int(result.last) + 1
   claim result.has_its_verdict(replay.records, judge.rule)
+  claim result.has_its_worst(replay.records, judge.rule)
 
   var piece = Stretch { verdict: judge.verdict(replay.snapshot), first: replay.time, last: to }
   if piece.verdict is :broken {
@@ -92,7 +122,10 @@ fn next_piece(edit replay: Replay, judge: Judge, to: Time) -> Stretch {
     invariant replay.records == old replay.records and replay.time <= to
     invariant piece.first == old replay.time and piece.last == to
     invariant Stretch { ..piece, last: replay.time }.has_its_verdict(replay.records, judge.rule)
+    invariant Stretch { ..piece, last: replay.time }.has_its_worst(replay.records, judge.rule)
 
+    spec so_far = Stretch { ..piece, last: Time(Int(time) - 1) }
+    prove so_far.has_its_worst(replay.records, judge.rule)
     replay.advance(time)
     if replay.snapshot.dictionary != judge.dictionary
         or judge.verdict(replay.snapshot) != piece.verdict {
@@ -101,10 +134,10 @@ fn next_piece(edit replay: Replay, judge: Judge, to: Time) -> Stretch {
     }
 
     if edit piece.worst is some(worst) {
-      worst.update(
-        Worst { reading: judge.reading(replay.snapshot), time },
-        judge.rule.limit.operator,
-      )
+      now = Worst { reading: judge.reading(replay.snapshot), time }
+      spec instant = Stretch { verdict: :broken, first: time, last: time, worst: now }
+      proof joining_keeps_the_worst(so_far, instant, replay.records, judge.rule)
+      worst.update(now, judge.rule.limit.operator)
     }
   }
 
@@ -113,6 +146,13 @@ fn next_piece(edit replay: Replay, judge: Judge, to: Time) -> Stretch {
 
 // A stretch goes on across a change of dictionary, if its verdict does.
 fn extend(edit stretches: List<Stretch>, take piece: Stretch, operator: Operator) {
+  claim stretches
+    == if (old stretches).last() is some(open) and open.verdict == (old piece).verdict {
+      (old stretches).with_item_at(old stretches.size - 1, joined(open, old piece, operator))
+    } else {
+      old stretches + [old piece]
+    }
+
   if edit stretches.last() is some(open) and open.verdict == piece.verdict {
     open.last = piece.last
     if edit open.worst is some(worst) and piece.worst is some(later) {
@@ -134,5 +174,37 @@ proof fn one_has_it(stretches: [Stretch], from: Time, to: Time, time: Time) {
   last = stretches.size - 1
   if time < stretches[last].first {
     one_has_it(stretches[..last], from, stretches[last - 1].last, time)
+  }
+}
+
+spec fn joined(earlier: Stretch, later: Stretch, operator: Operator) -> Stretch {
+  got_worse =
+    earlier.worst is some(a) and later.worst is some(b) and is_worse(b.reading, a.reading, operator)
+  Stretch {
+    ..earlier,
+    last: later.last,
+    worst: if got_worse { later.worst } else { earlier.worst },
+  }
+}
+
+proof fn joining_keeps_the_worst(earlier: Stretch, later: Stretch, records: [Record], rule: Rule) {
+  require earlier.has_its_worst(records, rule), later.has_its_worst(records, rule)
+  require earlier.verdict == later.verdict, Int(later.first) == Int(earlier.last) + 1
+  claim joined(earlier, later, rule.limit.operator).has_its_worst(records, rule)
+
+  operator = rule.limit.operator
+  whole = joined(earlier, later, operator)
+  if earlier.worst is some(a) and later.worst is some(b) and whole.worst is some(worst) {
+    prove every time: Time {
+      if whole.has(time) { worst.stands_against(records, rule, time) }
+    } by {
+      if reading_at(records, rule, time) is some(other) {
+        if time <= earlier.last {
+          readings_are_ordered(other, a.reading, b.reading, operator)
+        } else {
+          readings_are_ordered(other, b.reading, a.reading, operator)
+        }
+      }
+    }
   }
 }

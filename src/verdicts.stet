@@ -60,6 +60,13 @@ pub spec fn truth_in(comparison: Comparison, snapshot: Snapshot) -> Bool? {
   if is_fit(comparison, channel) { truth_of(comparison, channel, raw) } else { none }
 }
 
+// The current value of the comparison's channel.
+pub spec fn reading_in(comparison: Comparison, snapshot: Snapshot) -> Reading? {
+  (position, channel) = channel_for(comparison, snapshot.dictionary) else return none
+  some(:current(raw)) = snapshot.values.get(position) else return none
+  Reading { channel: Frozen.of(channel), raw }
+}
+
 pub spec fn verdict_in(rule: Rule, snapshot: Snapshot) -> Verdict {
   limit = truth_in(rule.limit, snapshot)
   condition: Bool? = if rule.condition is some(given) { truth_in(given, snapshot) } else { true }
@@ -192,6 +199,7 @@ pub fn Judge.verdict(self, snapshot: Snapshot) -> Verdict {
 // Returns the current value of the limit's channel, which any snapshot that breaks the rule has.
 pub fn Judge.reading(self, snapshot: Snapshot) -> Reading {
   require snapshot.dictionary == @dictionary
+  claim reading_in(@rule.limit, snapshot) == result
 
   fitted = @limit else panic("a broken limit fits")
   :current(raw) = snapshot.values[fitted.position] else panic("a broken limit's value is current")
