@@ -1,10 +1,10 @@
 // Reports when a log broke each rule, and when it can't tell.
 import decimal
-import ./records { Log }
+import ./records { Log, Record }
 import ./replay { Replay }
 import ./rules { Rule }
 import ./schedule { Bounds }
-import ./stretches { Stretch }
+import ./stretches { Stretch, verdict_at }
 import ./times { Time }
 import ./verdicts { Verdict }
 
@@ -21,6 +21,19 @@ fn default_last_instant(log: Log) -> Time? {
   if Replay.new(log, time).snapshot.dictionary is none { time.plus(-1us) } else { time }
 }
 
+spec fn is_ever(verdict: Verdict, records: [Record], rules: [Rule], from: Time, to: Time) -> Bool {
+  any rule in rules {
+    any time: Time {
+      from <= time <= to and verdict_at(records, rule, time) == verdict
+    }
+  }
+}
+
+spec fn overall_verdict(records: [Record], rules: [Rule], from: Time, to: Time) -> Verdict {
+  if is_ever(:broken, records, rules, from, to) { return :broken }
+  if is_ever(:unsure, records, rules, from, to) { :unsure } else { :ok }
+}
+
 // Returns :broken if any rule ever is, or else :unsure if any is.
 pub fn write_report<E>(
   log: Log,
@@ -29,8 +42,12 @@ pub fn write_report<E>(
   to: Time,
   add: fn([u8]) fails E,
 ) -> Verdict {
+  claim if succeeds { result == overall_verdict(log.records, rules, from, to) }
+
   var overall = Verdict.ok
-  for rule in rules {
+  for at, rule in rules {
+    invariant overall == overall_verdict(log.records, rules[..at], from, to)
+
     found = stretches.find(log, rule, from, to)
     write_rule(rule, found, to, add)
     if found.any(stretch => stretch.verdict is :broken) {

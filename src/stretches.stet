@@ -65,6 +65,8 @@ pub fn find(log: Log, rule: Rule, from: Time, to: Time) -> List<Stretch> {
   claim every stretch in result { stretch.has_its_verdict(log.records, rule) }
   claim every stretch in result { stretch.has_its_worst(log.records, rule) }
 
+  claim every stretch in result { from <= stretch.first and stretch.last <= to }
+
   // No instant is left out, however brief.
   claim every time: Time {
     if from <= time <= to {
@@ -80,6 +82,8 @@ pub fn find(log: Log, rule: Rule, from: Time, to: Time) -> List<Stretch> {
   var judges = Map<Text, Judge>()  // by the dictionary's name, which is unique in a log
   loop {
     invariant replay.records == log.records and replay.time <= to
+    invariant from <= replay.time
+    invariant every stretch in stretches { from <= stretch.first and stretch.last <= to }
     invariant every _, known in judges { known.rule == rule }
     invariant every stretch in stretches { stretch.has_its_verdict(log.records, rule) }
     invariant every stretch in stretches { stretch.has_its_worst(log.records, rule) }
@@ -165,6 +169,89 @@ fn extend(edit stretches: List<Stretch>, take piece: Stretch, operator: Operator
 
 fn Worst.update(edit self, later: Worst, operator: Operator) {
   if later.reading.is_worse_than(@reading, operator) { self = later }
+}
+
+// Packing, expanding and cutting keep a log's snapshots, so by this they keep its stretches too.
+pub proof fn only_the_snapshots_matter(a: Log, b: Log, rule: Rule, from: Time, to: Time) {
+  require from <= to, agree(a.records, b.records, from, to)
+  claim if find(a, rule, from, to) returns of_a and find(b, rule, from, to) returns of_b {
+    of_a == of_b
+  }
+
+  if find(a, rule, from, to) returns xs and find(b, rule, from, to) returns ys {
+    one_list_is_right(xs, ys, a.records, b.records, rule, from, to)
+  }
+}
+
+pub spec fn agree(a: [Record], b: [Record], from: Time, to: Time) -> Bool {
+  every time: Time {
+    if from <= time <= to { snapshot_at(a, time) == snapshot_at(b, time) }
+  }
+}
+
+spec fn are_right(stretches: [Stretch], records: [Record], rule: Rule, from: Time) -> Bool {
+  every stretch in stretches {
+    from <= stretch.first
+      and stretch.has_its_verdict(records, rule)
+      and stretch.has_its_worst(records, rule)
+  }
+}
+
+proof fn one_list_is_right(
+  xs: [Stretch],
+  ys: [Stretch],
+  a: [Record],
+  b: [Record],
+  rule: Rule,
+  from: Time,
+  to: Time,
+) {
+  require are_whole(xs, from, to), are_whole(ys, from, to), agree(a, b, from, to)
+  require are_right(xs, a, rule, from), are_right(ys, b, rule, from)
+  claim xs == ys
+
+  (x, y) = (xs[xs.size - 1], ys[ys.size - 1])
+  starts_no_later(xs, y, a, b, rule, from, to)
+  starts_no_later(ys, x, b, a, rule, from, to)
+  one_stretch_is_right(x, y, a, b, rule)
+  if xs.size > 1 and ys.size > 1 {
+    one_list_is_right(xs[..xs.size - 1], ys[..ys.size - 1], a, b, rule, from, xs[xs.size - 2].last)
+  }
+}
+
+// The last of these stretches is whole, so no other that ends with it can start before it.
+proof fn starts_no_later(
+  xs: [Stretch],
+  y: Stretch,
+  a: [Record],
+  b: [Record],
+  rule: Rule,
+  from: Time,
+  to: Time,
+) {
+  require are_whole(xs, from, to), are_right(xs, a, rule, from), agree(a, b, from, to)
+  require y.has_its_verdict(b, rule), from <= y.first, y.last == to
+  claim xs[xs.size - 1].first <= y.first and xs[xs.size - 1].verdict == y.verdict
+
+  prove verdict_at(a, rule, to) == verdict_at(b, rule, to)
+
+  if xs.size > 1 {
+    time = xs[xs.size - 2].last
+    prove verdict_at(a, rule, time) == xs[xs.size - 2].verdict
+    prove verdict_at(a, rule, time) == verdict_at(b, rule, time)
+  }
+}
+
+proof fn one_stretch_is_right(x: Stretch, y: Stretch, a: [Record], b: [Record], rule: Rule) {
+  require x.first == y.first, x.last == y.last, x.verdict == y.verdict
+  require x.has_its_worst(a, rule), y.has_its_worst(b, rule), agree(a, b, x.first, x.last)
+  claim x == y
+
+  if x.worst is some(of_x) and y.worst is some(of_y) {
+    prove of_x.stands_against(a, rule, of_y.time) and of_y.stands_against(b, rule, of_x.time)
+    prove reading_at(a, rule, of_y.time) == of_y.reading
+      and reading_at(b, rule, of_x.time) == of_x.reading
+  }
 }
 
 proof fn one_has_it(stretches: [Stretch], from: Time, to: Time, time: Time) {
