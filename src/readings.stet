@@ -71,7 +71,6 @@ proof fn is_the_same_number(reading: Reading, value: Number, places: Int) {
   claim value.shifted(places) == reading.shifted(places)
 
   more_places(reading, value.places, places)
-  shifts_add_up(value, value.places, places)
 }
 
 proof fn more_places(reading: Reading, places: Int, more: Int) {

@@ -38,7 +38,6 @@ pub fn Replay.next_time(self) -> Time? {
     }
   } by {
     same_records_are_due(@records, @played, @time, time)
-    same_records_are_due(@records, @played, time, time)
   }
 
   @records.get(@played)?.time

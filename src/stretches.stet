@@ -83,8 +83,6 @@ pub fn find(log: Log, rule: Rule, from: Time, to: Time) -> List<Stretch> {
   var stretches = List<Stretch>(), replay = Replay.new(log, from)
   var judges = Map<Text, Judge>()  // by the dictionary's name, which is unique in a log
   loop {
-    invariant replay.records == log.records and replay.time <= to
-    invariant from <= replay.time
     invariant every stretch in stretches { from <= stretch.first and stretch.last <= to }
     invariant every _, known in judges { known.rule == rule }
     invariant every stretch in stretches { stretch.has_its_verdict(log.records, rule) }
@@ -126,7 +124,6 @@ fn next_piece(edit replay: Replay, judge: Judge, to: Time) -> Stretch {
 
   while replay.next_time() is some(time) and time <= to {
     invariant replay.records == old replay.records and replay.time <= to
-    invariant piece.first == old replay.time and piece.last == to
     invariant Stretch { ..piece, last: replay.time }.has_its_verdict(replay.records, judge.rule)
     invariant Stretch { ..piece, last: replay.time }.has_its_worst(replay.records, judge.rule)
 

@@ -45,12 +45,9 @@ proof fn starts_no_later(
   require y.has_its_verdict(b, rule), from <= y.first, y.last == to
   claim xs[xs.size - 1].first <= y.first and xs[xs.size - 1].verdict == y.verdict
 
-  prove verdict_at(a, rule, to) == verdict_at(b, rule, to)
-
   if xs.size > 1 {
     time = xs[xs.size - 2].last
     prove verdict_at(a, rule, time) == xs[xs.size - 2].verdict
-    prove verdict_at(a, rule, time) == verdict_at(b, rule, time)
   }
 }
 
@@ -58,12 +55,6 @@ proof fn one_stretch_is_right(x: Stretch, y: Stretch, a: [Record], b: [Record], 
   require x.first == y.first, x.last == y.last, x.verdict == y.verdict
   require x.has_its_worst(a, rule), y.has_its_worst(b, rule), agree(a, b, x.first, x.last)
   claim x == y
-
-  if x.worst is some(of_x) and y.worst is some(of_y) {
-    prove of_x.stands_against(a, rule, of_y.time) and of_y.stands_against(b, rule, of_x.time)
-    prove reading_at(a, rule, of_y.time) == of_y.reading
-      and reading_at(b, rule, of_x.time) == of_x.reading
-  }
 }
 
 proof fn one_has_it(stretches: [Stretch], from: Time, to: Time, time: Time) {
