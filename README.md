@@ -9,9 +9,10 @@ keeping track of which values were stale or unknown. Build it with `stet release
 | `armlog expand LOG` | the log as one full refresh for each record's time |
 | `armlog pack LOG` | the log with only what changes |
 | `armlog cut LOG --from TIME --to TIME` | that interval, both ends included, as a log of its own |
+| `armlog check LOG --rules FILE` | when each rule was broken, and when the log can't tell |
 
 LOG may be `-` for standard input. The exit code is 1 for a damaged log, 2 for a wrong command line
-or a file that can't be read, and 3 if output was lost.
+or a file that can't be read, and 3 if output was lost. `check` has two more, given below.
 
     $ out/armlog table examples/maneuver.log --every 5s
     dictionary coarse
@@ -65,6 +66,45 @@ go backward. Records with the same time apply in order, and a snapshot at that t
 
 A cut starts with a refresh at `--from`, and has an `end` one microsecond after `--to`.
 
+## Checking limits
+    $ out/armlog check examples/maneuver.log --rules examples/limits.txt --to 2027-01-07T10:00:20Z
+    rule shoulder <= 14 deg
+    unsure 2027-01-07T10:00:07.000Z 2027-01-07T10:00:12.000Z 5.000000
+    broken 2027-01-07T10:00:12.000Z 2027-01-07T10:00:20.000Z 8.000000 14.10 2027-01-07T10:00:12.000Z
+    total ok 7.000000 broken 8.000000 unsure 5.000000
+    rule brake = released while shoulder > 12 deg
+    unsure 2027-01-07T10:00:07.000Z 2027-01-07T10:00:18.000Z 11.000000
+    total ok 9.000000 broken 0.000000 unsure 11.000000
+
+**Rules.** The file has one on each line, with spacing, blank lines and comments as in a log. Its last line
+needs no newline. A rule is a comparison, `CHANNEL OP VALUE [UNIT]`, which may be followed by `while` and a
+second one. OP is `<`, `<=`, `>`, `>=`, `=` or `!=`. VALUE is a decimal number, written as a scale is, or
+else a name, with `=` or `!=` and no unit. UNIT is never `while`.
+
+A comparison *fits* a channel with states if it has `=` or `!=`, one of their names and no unit. It fits any
+other channel if it has a number and just the channel's unit, or neither has one. Units are never converted.
+There's a warning for a comparison that fits no dictionary that the log uses.
+
+**Verdicts.** A comparison is true or false, by the exact value or the state's name, if it fits the dictionary
+in force and the value is current and not `undefined(…)`. Otherwise it's undecided. A rule is `ok` if its
+first comparison is true or its `while` is false, `broken` if its first is false and its `while` is true or
+absent, and otherwise `unsure`.
+
+**The interval.** Every instant from `--from` to `--to` is judged, both included. They default to the first
+and last records' times. But if no dictionary is in force at that last time, as after an `end`, `--to`
+defaults to one microsecond earlier.
+
+**The report.** Each whole stretch of `broken` or `unsure` has its start, its stop and its seconds. It stops
+when the verdict next differs, or at `--to`, so one that starts at `--to` lasts zero seconds and still counts.
+A broken one also has the worst value of the rule's first channel, and when it first had that. The worst is
+the highest for `<` and `<=`, the lowest for `>` and `>=`, and otherwise the first.
+
+**The exit code** is 4 if anything is broken, or else 5 if anything is unsure. Codes 1 to 3 come first. A
+malformed rule, a file without rules or an interval without an instant gives 2, and no report.
+
+Fifty rules on a million changes take about 3 seconds and 90 MB. A very long report takes longer, at up to
+1.5 seconds for a million lines, and so does a log that keeps changing its dictionary while a rule is broken.
+
 ## What's proved and what's tested
 **Snapshots.** These are proved of a log's records once they've been read, for every log and time:
 - A current value is the last one reported, and there's been no loss, switch or end since. A reported
@@ -94,6 +134,17 @@ expanded log's first and last times, and the warning that a cut runs past the re
 Turning the command line into a schedule, the headings, the warnings, and laying the cells out and
 printing them are only tested. So is that no row is left out after its snapshot has been taken.
 
+**Checks.** These are proved of the stretches that are found, for every log, rule and interval:
+- Each instant of the interval is in a stretch that has its verdict, as defined above. Each stretch is whole.
+- A verdict of `ok` or `broken` would be the same whatever the stale, unknown and ill-fitting values were.
+- A broken stretch has its exact worst value, even across dictionaries, and the first instant with that value.
+- Two logs that have the same snapshots in an interval have the same stretches there. So packing, expanding
+  and cutting change none.
+- The overall verdict is broken just if some rule is broken at some instant, and ok just if all always are ok.
+
+Reading the rules, the default interval, the warnings, printing the stretches with their stops, seconds and
+totals, and turning the overall verdict into an exit code are only tested.
+
 **A log's text.** These are proved:
 - A log is accepted only if every line was read and accepted. Otherwise the first line that's refused,
   or that has no ending, is the one reported.
@@ -110,7 +161,7 @@ out a panic.
 
 **Tests.** Beside the examples, every command is compared with a slow model on generated logs. These have
 up to 28 record lines and three generated dictionaries, any times to the microsecond, any 64-bit raw
-numbers, and several time zones and spacings. Other tests damage one line of such a log, in 20 ways, and
-expect it to be refused at that line. Damage that leaves a sound log, such as a wrong digit, a line that's
-lost whole or one that's joined to the comment above it, isn't detected. The scripts in test/ run the
-built program, on up to 100,000 records.
+numbers, and several time zones and spacings. A check's rules are generated too. Other tests damage one
+line of such a log, in 20 ways, and expect it to be refused at that line. Damage that leaves a sound log,
+such as a wrong digit, a line that's lost whole or one that's joined to the comment above it, isn't
+detected. The scripts in test/ run the built program, on 100,000 records, and `check` also on a million.
