@@ -1,7 +1,9 @@
 # Notes
 
 ## Open questions
-None.
+- Should a later file be able to change a dictionary and keep its name? The ticket on joined logs only
+  speaks of repeats. For now a definition that differs is refused, as it was before: reading on by the first
+  would break rule 5, and a table, a cut and a check all tell dictionaries apart by name.
 
 ## Rules that must always hold
 1. No value is carried across a signal loss as though it were current.
@@ -14,6 +16,7 @@ None.
 7. A verdict of `ok` or `broken` never depends on a stale, unknown or ill-fitting value.
 8. No broken or unsure instant is left out of a check's report, however brief.
 9. A packed or expanded log gives the same report, and a cut gives the original's report for its interval.
+10. Repeating a definition changes no answer of any command.
 
 ## Other rules
 - Values stay current after a log's last record, unless that's an `end`.
@@ -36,6 +39,12 @@ None.
 - A unit that contains `scale=` or `offset=` is refused, since the space before that setting was likely lost.
 - Any line, even a comment, is refused if it has a control character other than a tab, or one of
   Unicode's line and paragraph separators.
+- A definition is a repeat if it has the same channels in the same order, with the same units, and shows
+  every raw number the same. So states may come in any order, but `scale=0.010` isn't `scale=0.01` if it adds
+  a decimal place. The first definition is the one that `expand`, `pack` and `cut` write.
+- Any other definition of that name is refused at its `dictionary` line, even if it's never used or ends the
+  log. The message names the first channel that differs. A line in it that can't be read is reported instead.
+- A byte-order mark is ignored at the start of any line of a log, since a joined file may have begun there.
 - A second loss doesn't change the time since which a value has been stale.
 - Switching to the dictionary that's already in force still makes every channel unknown.
 - `expand`, `pack` and `cut` keep snapshots and not text: comments and unused dictionaries are dropped,
