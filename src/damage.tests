@@ -174,6 +174,9 @@ fn spoiled_definition(
 
       if not earlier.starts_with(kind) { return none }
       words[1] = try earlier.words().get(1)
+
+      // Two dictionaries may have the same channels, and a mere repeat is sound.
+      if kind == "dictionary" { words.push("\nchannel added") }
     }
     else => return none
   }

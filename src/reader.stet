@@ -1,6 +1,6 @@
 // Reads a whole log from its text. README.md describes the format.
 import ./dictionaries { Dictionary }
-import ./fields { problem }
+import ./fields { Problem, problem }
 import ./records { Event, Log, Record, Snapshot, Value }
 import ./times { Time }
 
@@ -13,6 +13,7 @@ type Reader {
   log: Log = Log.new(),
   definitions: Map<Text, Frozen<Definition>> = Map(),
   draft: Definition? = none,  // the dictionary whose channel lines are being read
+  draft_line: Int = 0,        // the number of its `dictionary` line
   in_force: Frozen<Definition>? = none,
 }
 
@@ -21,7 +22,7 @@ spec fn lines_of(bytes: [u8]) -> [[u8]] { (bytes.strip_prefix("\u{feff}") else b
 
 pub fn read(bytes: [u8]) -> Log {
   // The lines are read in turn, and none is skipped.
-  claim before Reader.add_line(_, line) {
+  claim before Reader.add_line(_, _, line) {
     lines_of(bytes).get(Reader.add_line.calls.size) is some(next)
       and line == (next.strip_suffix("\r") else next)
   }
@@ -29,7 +30,7 @@ pub fn read(bytes: [u8]) -> Log {
   claim if succeeds { lines_of(bytes)[Reader.add_line.calls.size..] == [[]] }
 
   // The first line that's refused, or that has no ending, ends the reading and is the one reported.
-  claim before Reader.add_line(_, _) { Reader.add_line never failed }
+  claim before Reader.add_line(_, _, _) { Reader.add_line never failed }
   claim if succeeds { Reader.add_line never failed }
   claim if fails Damaged { line, .. } {
     if Reader.add_line failed _ {
@@ -52,17 +53,18 @@ pub fn read(bytes: [u8]) -> Log {
       message: "the line has no ending, so it may have been cut short",
     }
 
-    reader.add_line(line.strip_suffix("\r") else line) catch e {
+    reader.add_line(number, line.strip_suffix("\r") else line) catch Problem(e) {
       fail Damaged { line: number, message: e.message }
     }
 
     rest = after
   }
 
+  reader.finish_draft()
   take reader.log
 }
 
-fn Reader.add_line(edit self, line: [u8]) {
+fn Reader.add_line(edit self, number: Int, line: [u8]) {
   // A line that's accepted adds records, unless it's blank, a comment or part of a dictionary.
   claim (old @log.records).is_prefix_of(@log.records)
   claim if succeeds
@@ -78,19 +80,26 @@ fn Reader.add_line(edit self, line: [u8]) {
 
   words = fields.read_words(line)
   if words.is_empty() { return }
-  if words[0] != "channel" { @finish_draft() }
 
   match words {
-    ["dictionary", name] => @begin_dictionary(name)
+    ["dictionary", name] => {
+      @finish_draft()
+      @begin_dictionary(name)
+      @draft_line = number
+    }
     ["dictionary", ..] => fail problem("expected 'dictionary NAME'")
     ["channel", name, ..] => @add_channel(name, words[2..])
     ["channel"] => fail problem("expected 'channel NAME'")
-    else => @add_record(fields.read_time(words[0]), words[1..])
+    else => {
+      // The time comes first, so that a garbled channel line isn't taken for a missing one.
+      time = fields.read_time(words[0])
+      @finish_draft()
+      @add_record(time, words[1..])
+    }
   }
 }
 
 fn Reader.begin_dictionary(edit self, name: Str) {
-  if @definitions.has(name) { fail problem("dictionary {name} is already defined") }
   dictionary = Dictionary { name: fields.read_name(name), channels: [] }
   @draft = Definition { dictionary: Frozen.of(dictionary) }
 }
@@ -104,10 +113,21 @@ fn Reader.add_channel(edit self, name: Str, settings: [Str]) {
   draft.dictionary.edit_value(dictionary => dictionary.channels.push(channel))
 }
 
+// A repeat is dropped, so all the records that name a dictionary share its first definition.
 fn Reader.finish_draft(edit self) {
   draft = @draft.take() else return
   name = copy draft.dictionary.name
-  @definitions[name] = Frozen.of(draft)
+  first = @definitions.get(name) else {
+    @definitions[name] = Frozen.of(draft)
+    return
+  }
+
+  if first.dictionary.first_difference(draft.dictionary) is some(channel) {
+    fail Damaged {
+      line: @draft_line,
+      message: "dictionary {name} is already defined, and this definition differs at channel {channel}",
+    }
+  }
 }
 
 fn Reader.add_record(edit self, time: Time, words: [Str]) {

@@ -1,6 +1,7 @@
 const header = "dictionary v1\nchannel a\nchannel b 0=off 1=on\n"
 const t1 = "1970-01-01T00:00:00.000001Z"
 const t2 = "1970-01-01T00:00:00.000002Z"
+const differs_at = "dictionary v1 is already defined, and this definition differs at channel"
 
 fn events(text: Str) -> List<Event> { read(text).records.map(record => record.event) }
 
@@ -84,11 +85,34 @@ test "a change needs a dictionary" {
 }
 
 test "a dictionary can't be changed once it's defined" {
-  expect refusal("dictionary v1") == "4: dictionary v1 is already defined"
+  expect refusal("dictionary v1") == "4: {differs_at} a"
   expect refusal("channel a") == "4: channel a is already defined"
   expect refusal("{t1} switch v1\nchannel c") == "5: a channel has to follow its dictionary's line"
   expect refusal("dictionary") == "4: expected 'dictionary NAME'"
   expect refusal("channel") == "4: expected 'channel NAME'"
+}
+
+test "a repeated definition adds no record, and leaves the dictionary in force as it was" {
+  start = "{header}dictionary v2\nchannel b\n{t1} switch v2\n"
+  rest = "{t2} change b=1\n{t2} switch v1\n"
+  expect events("{start}{header}{header}{rest}{header}") == events("{start}{rest}")
+  expect refusal("{header}{t1} change a=1")
+    == "7: no dictionary is in force: switch or refresh first"
+}
+
+test "a definition that differs is refused at its first line, whatever follows it" {
+  (channels, name) = each(
+    ("channel a scale=2\nchannel b 0=off 1=on", "a"),
+    ("channel a\n# b is gone\n", "b"),
+    ("channel a\nchannel b 0=off 1=on\nchannel c", "c"),
+  )
+  after = each("", "\n{header}", "\ndictionary v2", "\n{t1} loss", "\n{t1} refresh v1 c=1")
+  expect refusal("{t1} switch v1\ndictionary v1\n{channels}{after}") == "5: {differs_at} {name}"
+}
+
+test "a garbled line in a repeat is the one reported" {
+  expect refusal("dictionary v1\nchannel a\nchanel b 0=off 1=on").starts_with("6: 'chanel' isn't")
+  expect refusal("dictionary v1\nchannel a\nchannel a") == "6: channel a is already defined"
 }
 
 test "a last line that may have been cut short is refused" {
