@@ -902,3 +902,48 @@ test "passes that are joined in the wrong order are refused" with scenarios {
     }
   })
 }
+
+test "repeating definitions changes no answer of any command" (
+  sketch: Sketch,
+  drawn: [RuleSketch; 2],
+  start: Pick,
+) with scenarios {
+  once = sketch.lines(has_repeats: false).join("")
+  from = stamp(time_near(sketch.model(), start, :same_time))
+  with_tool(() => {
+    write_file("limits.txt", rules_text(drawn.map(rule => rule.rule(sketch))))
+    for command in [
+      "table -",
+      "table - --csv --channel a --at {from}",
+      "expand -",
+      "pack -",
+      "cut - --from {from} --to {stamp(last_micro)}",
+      "check - --rules limits.txt",
+    ] {
+      expect run_command(command, input: sketch.text()) == run_command(command, input: once)
+    }
+  })
+}
+
+fn cut_of(log: Str, from: Int, to: Int) -> Text {
+  result = run_command("cut - --from {stamp(from)} --to {stamp(to)}", input: log)
+  expect result.exit_code == 0
+  result.stdout
+}
+
+// The first piece is the log's own text, the second is a cut, and the third is a rewritten cut.
+test "pieces of a log that are joined again match the model" (sketch: Sketch, splits: [Pick; 2])
+    with scenarios {
+  model = sketch.model()
+  times = splits.map(choice => time_near(model, choice, :same_time)).sorted()
+  (a, b) = (times[0], times[1])
+  if a == b { return }
+
+  pass = Sketch { ..sketch, steps: sketch.steps[..model.lines.count(line => line.0 < a)] }
+  with_tool(() => {
+    (middle, last) = (cut_of(sketch.text(), a, b - 1), cut_of(sketch.text(), b, last_micro))
+    for command in ["pack -", "expand -"] {
+      expect_log(pass.text() + middle + output(command, last), model)
+    }
+  })
+}

@@ -51,6 +51,16 @@ pub fn Channel.unit(self) -> Text {
   if @meaning is :scaled(_, _, unit) { unit } else { "" }
 }
 
+// Whether a table could tell them apart. Two raw numbers settle a scale and an offset.
+pub fn Channel.differs_from(self, other: Channel) -> Bool {
+  var raws: List<Int> = [0, 1]
+  for meaning in [@meaning, other.meaning] {
+    if meaning is :states(states) { raws.append(states.map(state => state.0)) }
+  }
+
+  @heading() != other.heading() or raws.any(raw => @shown(raw) != other.shown(raw))
+}
+
 // The dictionary that the line names.
 pub fn Line.book(self) -> Book? {
   if self is :refresh(book, _) | :switch(book) { book } else { none }

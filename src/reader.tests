@@ -1,3 +1,6 @@
+import ./model { Amount, Book, Channel }
+import ./sketches { definition }
+
 const header = "dictionary v1\nchannel a\nchannel b 0=off 1=on\n"
 const t1 = "1970-01-01T00:00:00.000001Z"
 const t2 = "1970-01-01T00:00:00.000002Z"
@@ -108,6 +111,36 @@ test "a definition that differs is refused at its first line, whatever follows i
   )
   after = each("", "\n{header}", "\ndictionary v2", "\n{t1} loss", "\n{t1} refresh v1 c=1")
   expect refusal("{t1} switch v1\ndictionary v1\n{channels}{after}") == "5: {differs_at} {name}"
+}
+
+test "a second definition is accepted just if the model can't tell it from the first" {
+  amounts: List<Amount?> = [none]
+    + [(0, 0), (1, 0), (0, 1), (1, 1), (10, 1)].map(((units, places)) => some(Amount {
+      units: i32(units),
+      places,
+    }))
+
+  var meanings = List<model.Meaning>()
+  for scale in amounts {
+    for offset in amounts {
+      for unit in ["", "mm"] { meanings.push(:scaled(scale, offset, unit)) }
+    }
+  }
+
+  for (a, b) in [(0, 1), (1, 0), (0, 2)] {
+    meanings.push(:states([(a, "off"), (b, "on")]))
+    meanings.push(:states([(b, "on"), (a, "off")]))
+    meanings.push(:states([(a, "off")]))
+  }
+
+  channels = meanings.map(meaning => Channel { name: "a", meaning })
+  for first in channels {
+    for second in channels {
+      lines =
+        [first, second].flat_map(channel => definition(Book { name: "v2", channels: [channel] }))
+      expect (refusal(lines.join("")) == "accepted") == not first.differs_from(second)
+    }
+  }
 }
 
 test "a garbled line in a repeat is the one reported" {

@@ -42,7 +42,8 @@ pub type LineSketch =
   | end
 
 // How a line is spelled, which doesn't change what it means.
-pub data Layout { zone: Pick, spacing: Pick, remark: Pick, has_return: Bool }
+// `repeat` may define a dictionary again, just above the line.
+pub data Layout { zone: Pick, spacing: Pick, remark: Pick, has_return: Bool, repeat: Pick }
 
 pub data Step { gap: Gap, line: LineSketch, layout: Layout }
 pub type Steps = List<Step> where it.size <= 28
@@ -133,7 +134,7 @@ pub fn Sketch.model(self) -> Model {
 }
 
 // Returns the log's lines, each with its ending.
-pub fn Sketch.lines(self) -> List<Text> {
+pub fn Sketch.lines(self, has_repeats: Bool = true) -> List<Text> {
   var lines = List<Text>(), defined = Set<Text>()
   if not @defines_late {
     for i in 0..3 { define(@book(i), edit defined, edit lines) }
@@ -143,6 +144,11 @@ pub fn Sketch.lines(self) -> List<Text> {
     if line.book() is some(book) { define(book, edit defined, edit lines) }
 
     layout = @steps[i].layout
+    repeated = @book(layout.repeat)
+    if has_repeats and layout.repeat % 4 == 1 and defined.has(repeated.name) {
+      lines.append(definition(if layout.spacing % 2 == 0 { repeated } else { respelled(repeated) }))
+    }
+
     remarks: List<Text> = ["", "", "", "\n", " \t\r\n", "#{stamp(time)} loss\n"]
     remark = pick(remarks, layout.remark)
     if not remark.is_empty() { lines.push(remark) }
@@ -161,10 +167,28 @@ pub fn Sketch.text(self) -> Text { @lines().join("") }
 fn define(book: Book, edit defined: Set<Text>, edit lines: List<Text>) {
   if defined.has(book.name) { return }
   defined.add(book.name)
-  lines.push("dictionary {book.name}\n")
-  for channel in book.channels {
-    lines.push("channel {channel.name}{settings(channel.meaning)}\n")
+  lines.append(definition(book))
+}
+
+pub fn definition(book: Book) -> List<Text> {
+  channels = book.channels.map(channel => "channel {channel.name}{settings(channel.meaning)}\n")
+  ["dictionary {book.name}\n"] + channels
+}
+
+// The same dictionary, with its defaults written out and its states in the other order.
+fn respelled(take book: Book) -> Book {
+  for edit channel in book.channels {
+    channel.meaning = match channel.meaning {
+      :scaled(scale, offset, unit) => :scaled(
+        scale else Amount { units: 1, places: 0 },
+        offset else Amount { units: 0, places: 0 },
+        unit,
+      )
+      :states(states) => :states(states.reversed())
+    }
   }
+
+  book
 }
 
 fn settings(meaning: Meaning) -> Text {
