@@ -20,11 +20,15 @@ type Reader {
 // The last item is what follows the last line ending.
 spec fn lines_of(bytes: [u8]) -> [[u8]] { (bytes.strip_prefix("\u{feff}") else bytes).parts('\n') }
 
+spec fn text_of(line: [u8]) -> [u8] {
+  unmarked = line.strip_prefix("\u{feff}") else line
+  unmarked.strip_suffix("\r") else unmarked
+}
+
 pub fn read(bytes: [u8]) -> Log {
   // The lines are read in turn, and none is skipped.
   claim before Reader.add_line(_, _, line) {
-    lines_of(bytes).get(Reader.add_line.calls.size) is some(next)
-      and line == (next.strip_suffix("\r") else next)
+    lines_of(bytes).get(Reader.add_line.calls.size) is some(next) and line == text_of(next)
   }
 
   claim if succeeds { lines_of(bytes)[Reader.add_line.calls.size..] == [[]] }
@@ -53,7 +57,9 @@ pub fn read(bytes: [u8]) -> Log {
       message: "the line has no ending, so it may have been cut short",
     }
 
-    reader.add_line(number, line.strip_suffix("\r") else line) catch Problem(e) {
+    // Each of the files that were joined may begin with a byte-order mark.
+    unmarked = line.strip_prefix("\u{feff}") else line
+    reader.add_line(number, unmarked.strip_suffix("\r") else unmarked) catch Problem(e) {
       fail Damaged { line: number, message: e.message }
     }
 

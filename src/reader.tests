@@ -49,6 +49,17 @@ test "a byte-order mark, CR LF, tabs and indents make no difference" {
   expect events("").is_empty()
 }
 
+test "each of the files that were joined may begin with a byte-order mark" {
+  top = each("", "\r\n", "# pass 2\n", "{t2} loss\n")
+  (first, second) = ("{header}{t1} switch v1\n", "{top}{header}{t2} change a=1\n")
+  expect events("\u{feff}{first}\u{feff}{second}") == events("{first}{second}")
+}
+
+test "a file that was cut short is refused when another is joined to it" {
+  top = each(header, "# pass 2\n{header}", "\u{feff}\n{header}")
+  expect refusal("{t1} refresh v1 a=12{top}").starts_with("4: ")
+}
+
 test "a name is looked up in the dictionary that's in force" {
   text = "{header}{t1} switch v1\ndictionary v2\nchannel b\n{t1} change b=1\n{t2} refresh v2\n{t2} change b=1\n"
   expect events(text)[1] == :change(1, 1) and events(text)[3] == :change(0, 1)
