@@ -1,5 +1,5 @@
 // Channel dictionaries, which say what the raw numbers in a log mean.
-import ./exact { Number, spells }
+import ./exact { Number, shifts_add_up, spells }
 
 pub data Dictionary { name: Text, channels: List<Channel> }
 pub data Channel { name: Text, meaning: Meaning }
@@ -11,6 +11,13 @@ pub fn Dictionary.has(self, name: Str) -> Bool { @channels.any(channel => channe
 
 // Returns the name of the first channel that the other dictionary lacks, adds, moves or changes.
 pub fn Dictionary.first_difference(self, other: Dictionary) -> Text? {
+  // An exact copy is accepted, and what's accepted has the same columns with the same values.
+  claim if @channels == other.channels { result is none }
+  claim if result is none {
+    @channels.size == other.channels.size
+      and every i in 0..@channels.size { are_shown_alike(@channels[i], other.channels[i]) }
+  }
+
   for i, channel in @channels {
     if i >= other.channels.size or not channel.is_like(other.channels[i]) { return channel.name }
   }
@@ -18,14 +25,28 @@ pub fn Dictionary.first_difference(self, other: Dictionary) -> Text? {
   other.channels.get(@channels.size)?.name
 }
 
-// Whether the two have one name and unit, and show every raw number the same.
+spec fn are_shown_alike(a: Channel, b: Channel) -> Bool {
+  a.name == b.name
+    and a.unit() == b.unit()
+    and every raw: Int, text: [u8] { a.is_shown_as(raw, text) == b.is_shown_as(raw, text) }
+}
+
 fn Channel.is_like(self, other: Channel) -> Bool {
-  @name == other.name and match (@meaning, other.meaning) {
-    (:scaled(scale, offset, unit), :scaled(other_scale, other_offset, other_unit)) => unit
-        == other_unit
-      and max(scale.places, offset.places) == max(other_scale.places, other_offset.places)
-      and scale.compare(other_scale) == 0
-      and offset.compare(other_offset) == 0
+  claim if self == other { result }
+  claim if result { are_shown_alike(self, other) }
+
+  if self == other { return true }
+  if @name != other.name { return false }
+  match (@meaning, other.meaning) {
+    (:scaled(scale, offset, unit), :scaled(other_scale, other_offset, other_unit)) => {
+      places = max(scale.places, offset.places)
+      if places != max(other_scale.places, other_offset.places) { return false }
+      proof shifts_add_up(scale, max(scale.places, other_scale.places), places)
+      proof shifts_add_up(other_scale, max(scale.places, other_scale.places), places)
+      proof shifts_add_up(offset, max(offset.places, other_offset.places), places)
+      proof shifts_add_up(other_offset, max(offset.places, other_offset.places), places)
+      unit == other_unit and scale.compare(other_scale) == 0 and offset.compare(other_offset) == 0
+    }
     (:states(states), :states(others)) =>
       states.sorted_by(state => state.raw) == others.sorted_by(state => state.raw)
     else => false

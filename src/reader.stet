@@ -25,6 +25,17 @@ spec fn text_of(line: [u8]) -> [u8] {
   unmarked.strip_suffix("\r") else unmarked
 }
 
+spec fn begins_definition(line: [u8]) -> Bool {
+  line.word_list().first() is some(first) and first == "dictionary"
+}
+
+// Whether the last `dictionary` line among the first `count` has this number.
+spec fn is_latest_definition(lines: [[u8]], count: Int, number: Int) -> Bool {
+  1 <= number <= count <= lines.size
+    and begins_definition(text_of(lines[number - 1]))
+    and every i in number..count { not begins_definition(text_of(lines[i])) }
+}
+
 pub fn read(bytes: [u8]) -> Log {
   // The lines are read in turn, and none is skipped.
   claim before Reader.add_line(_, _, line) {
@@ -34,13 +45,19 @@ pub fn read(bytes: [u8]) -> Log {
   claim if succeeds { lines_of(bytes)[Reader.add_line.calls.size..] == [[]] }
 
   // The first line that's refused, or that has no ending, ends the reading and is the one reported.
+  // A definition can't be compared until it's over, so one that differs is reported at its start.
   claim before Reader.add_line(_, _, _) { Reader.add_line never failed }
   claim if succeeds { Reader.add_line never failed }
   claim if fails Damaged { line, .. } {
-    if Reader.add_line failed _ {
-      line == Reader.add_line.calls.size
+    (lines, tried) = (lines_of(bytes), Reader.add_line.calls.size)
+    if Reader.add_line failed Problem { .. } {
+      line == tried
+    } else if Reader.add_line failed Damaged { .. } {
+      is_latest_definition(lines, tried - 1, line)
+    } else if lines[tried..] == [[]] {
+      is_latest_definition(lines, tried, line)
     } else {
-      line == lines_of(bytes).size
+      line == lines.size
     }
   }
 
@@ -48,6 +65,9 @@ pub fn read(bytes: [u8]) -> Log {
   while not rest.is_empty() {
     invariant number == Reader.add_line.calls.size and Reader.add_line never failed
     invariant 0 <= number < lines_of(bytes).size and lines_of(bytes)[number..] == rest.parts('\n')
+    invariant if reader.draft is not none {
+      is_latest_definition(lines_of(bytes), number, reader.draft_line)
+    }
 
     number += 1
 
@@ -82,6 +102,27 @@ fn Reader.add_line(edit self, number: Int, line: [u8]) {
       and @log.records.last() is some(added)
       and added.time.is_written_as(first)
       and (added.event is :loss) == (line.word_list()[1..] == ["loss"])
+  }
+
+  // No line of a definition adds a record or changes which dictionary is in force.
+  claim if line.word_list().first() is some(first)
+      and (first == "dictionary" or first == "channel") {
+    @log.records == old @log.records and identical(@in_force, old @in_force)
+  }
+
+  // A name keeps its first definition.
+  claim every name, first in old @definitions {
+    @definitions.has(name) and identical(@definitions[name], first)
+  }
+
+  // Only a definition that differs is blamed on an earlier line.
+  claim if fails Damaged { line: at, .. } { old @draft is not none and at == old @draft_line }
+  claim if succeeds and @draft is not none {
+    if begins_definition(line) {
+      @draft_line == number
+    } else {
+      old @draft is not none and @draft_line == old @draft_line
+    }
   }
 
   words = fields.read_words(line)
@@ -121,6 +162,11 @@ fn Reader.add_channel(edit self, name: Str, settings: [Str]) {
 
 // A repeat is dropped, so all the records that name a dictionary share its first definition.
 fn Reader.finish_draft(edit self) {
+  claim if old @draft is some(given)
+      and (old @definitions).get(given.dictionary.name) is some(kept) {
+    succeeds == (kept.dictionary.first_difference(given.dictionary) is none)
+  }
+
   draft = @draft.take() else return
   name = copy draft.dictionary.name
   first = @definitions.get(name) else {
