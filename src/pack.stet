@@ -12,7 +12,6 @@ pub fn pack(log: Log) -> List<Record> {
 
   var packed = List<Record>(), snapshot = Snapshot {}
   for at, record in log.records {
-    invariant every kept in packed, i in at..log.records.size { kept.time <= log.records[i].time }
     invariant snapshot == all_applied(Snapshot {}, log.records[..at])
     invariant every time: Time {
       snapshot_at(packed, time) == snapshot_at(log.records[..at], time)

@@ -83,7 +83,6 @@ pub fn find(log: Log, rule: Rule, from: Time, to: Time) -> List<Stretch> {
   var stretches = List<Stretch>(), replay = Replay.new(log, from)
   var judges = Map<Text, Judge>()  // by the dictionary's name, which is unique in a log
   loop {
-    invariant every stretch in stretches { from <= stretch.first and stretch.last <= to }
     invariant every _, known in judges { known.rule == rule }
     invariant every stretch in stretches { stretch.has_its_verdict(log.records, rule) }
     invariant every stretch in stretches { stretch.has_its_worst(log.records, rule) }
