@@ -43,7 +43,7 @@ The whole log is held in memory. A million changes on 40 channels (40 MB) take a
 ## The log
 [examples/maneuver.log](examples/maneuver.log) is a short one. A log is UTF-8 text, and every line has
 to end with a newline. Blank lines, and lines that start with `#`, are ignored. A dictionary is defined
-once, anywhere above its first use:
+anywhere above its first use:
 
     dictionary coarse
       channel shoulder scale=0.01 offset=-180 unit=deg
@@ -65,6 +65,22 @@ go backward. Records with the same time apply in order, and a snapshot at that t
 | `TIME end` or `TIME refresh -` | Nothing is known and no dictionary is in force, as before the first record. |
 
 A cut starts with a refresh at `--from`, and has an `end` one microsecond after `--to`.
+
+## Joining logs
+Each command takes one LOG, so join passes or cuts end to end, earliest first:
+
+    cat pass1.log pass2.log | armlog check - --rules limits.txt
+
+A log may define a dictionary again, any number of times and however it's spelled, and a later file may bring
+new ones. A repeat isn't a record, and changes no answer. `expand`, `pack` and `cut` leave it out. A definition
+that has an earlier one's name, but other channels, units or values, or its channels in another order, is
+refused with exit code 1. So is a time that goes backward, as in files that overlap or are in the wrong order.
+Line numbers count through the joined text.
+
+A join isn't a signal loss. What's current at the end of one pass stays current until the next one's first
+record, unless the log has a `loss` or an `end`, as a cut does.
+
+A hundred passes with 400 channels take about 15 ms longer to read than one file with the same records.
 
 ## Checking limits
     $ out/armlog check examples/maneuver.log --rules examples/limits.txt --to 2027-01-07T10:00:20Z
@@ -147,7 +163,12 @@ totals, and turning the overall verdict into an exit code are only tested.
 
 **A log's text.** These are proved:
 - A log is accepted only if every line was read and accepted. Otherwise the first line that's refused,
-  or that has no ending, is the one reported.
+  or that has no ending, is the one reported. A definition that differs from the first is found when it
+  ends, and reported at its `dictionary` line.
+- No line of a definition adds a record or changes which dictionary is in force, and a name keeps its first
+  definition.
+- Two definitions are taken as the same if their channels are identical, and only if they have the same
+  names and units in the same order, and show every raw number alike.
 - Every accepted line but a blank one, a comment or part of a dictionary adds at least one record. The
   last that it adds has the line's time, and is a loss just when the line says `loss`.
 - A time, or a value in a refresh, that's written can't be read back as a different one. In particular,
@@ -156,12 +177,15 @@ totals, and turning the overall verdict into an exit code are only tested.
 That a whole log reads back as the records that were written is only tested. So are which lines count
 as damaged, that sound ones are accepted, reading dictionaries and their scales, telling a change, a
 refresh, a switch and an end apart, reading a change's numbers, and giving each channel its own value.
-That a change names a channel of the dictionary in force is checked as the log is read. No proof rules
-out a panic.
+That every repeat is compared, that other spellings are accepted, and that each command's whole answer is
+the same with repeats as without are only tested too. That a change names a channel of the dictionary in force
+is checked as the log is read. No proof rules out a panic.
 
 **Tests.** Beside the examples, every command is compared with a slow model on generated logs. These have
 up to 28 record lines and three generated dictionaries, any times to the microsecond, any 64-bit raw
-numbers, and several time zones and spacings. A check's rules are generated too. Other tests damage one
-line of such a log, in 20 ways, and expect it to be refused at that line. Damage that leaves a sound log,
-such as a wrong digit, a line that's lost whole or one that's joined to the comment above it, isn't
-detected. The scripts in test/ run the built program, on 100,000 records, and `check` also on a million.
+numbers, repeated definitions, and several time zones and spacings. A check's rules are generated too. Other
+tests damage one line of such a log, in 20 ways, and expect it to be refused at that line. Damage that leaves
+a sound log, such as a wrong digit, a line that's lost whole or one that's joined to the comment above it,
+isn't detected. Nor is a file that was cut short within a number, if the one joined to it begins with a blank
+line. The scripts in test/ run the built program, on 100,000 records in one file and in a hundred, and `check`
+also on a million.
