@@ -186,6 +186,6 @@ up to 28 record lines and three generated dictionaries, any times to the microse
 numbers, repeated definitions, and several time zones and spacings. A check's rules are generated too. Other
 tests damage one line of such a log, in 20 ways, and expect it to be refused at that line. Damage that leaves
 a sound log, such as a wrong digit, a line that's lost whole or one that's joined to the comment above it,
-isn't detected. Nor is a file that was cut short within a number, if the one joined to it begins with a blank
+isn't detected. A file's missing last newline can also go unnoticed, if the next file begins with a blank
 line. The scripts in test/ run the built program, on 100,000 records in one file and in a hundred, and `check`
 also on a million.
