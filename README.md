@@ -122,7 +122,11 @@ Fifty rules on a million changes take about 3 seconds and 90 MB. A very long rep
 1.5 seconds for a million lines, and so does a log that keeps changing its dictionary while a rule is broken.
 
 ## What's proved and what's tested
-**Snapshots.** These are proved of a log's records once they've been read, for every log and time:
+The proofs about snapshots and the five commands start from a log's records once they've been read, and stop
+before the answer is printed. Reading and printing are only tested, apart from the rules under "A log's text".
+No proof rules out a crash.
+
+**Snapshots.** These are proved for every log and time:
 - A current value is the last one reported, and there's been no loss, switch or end since. A reported
   value stays current while only other channels change.
 - A stale value is the last one reported, and has the time of the first loss after that report, or the
@@ -130,7 +134,7 @@ Fifty rules on a million changes take about 3 seconds and 90 MB. A very long rep
 - A value is paired with the dictionary that was in force when it was reported.
 - A snapshot depends only on the records at or before its time.
 
-**Cut, pack and expand.** These are proved of the records that each makes, before they're written:
+**Cut, pack and expand.** These are proved of the records that each makes:
 - A cut starts with a refresh, gives the original's snapshots throughout its interval, and knows
   nothing outside it.
 - Packing or expanding changes no snapshot, including its dictionary and what's stale or unknown.
@@ -140,15 +144,14 @@ That packing drops what's repeated, and keeps every loss, switch and end, is onl
 expanded log's first and last times, and the warning that a cut runs past the recording.
 
 **Tables.** These are proved of a table's cells:
-- Rows are made for just the times that the schedule asks for, in order, and each from the snapshot at
-  its own time.
+- Snapshots are taken at just the times asked for, in order, and each row shows the one at its own time.
 - In a text table, a stale value is marked `stale:` and an unknown one is `?`. In CSV, only a current
   value is called current or is put in the `value` column.
 - A value is shown as exactly raw × scale + offset, or by its state's name, using the dictionary of
   that snapshot.
 
-Turning the command line into a schedule, the headings, the warnings, and laying the cells out and
-printing them are only tested. So is that no row is left out after its snapshot has been taken.
+Reading the options that choose the times and channels is only tested. So are the headings, the warnings,
+and that every snapshot taken gets its row.
 
 **Checks.** These are proved of the stretches that are found, for every log, rule and interval:
 - Each instant of the interval is in a stretch that has its verdict, as defined above. Each stretch is whole.
@@ -158,34 +161,39 @@ printing them are only tested. So is that no row is left out after its snapshot 
   and cutting change none.
 - The overall verdict is broken just if some rule is broken at some instant, and ok just if all always are ok.
 
-Reading the rules, the default interval, the warnings, printing the stretches with their stops, seconds and
-totals, and turning the overall verdict into an exit code are only tested.
+Reading the rules, the default interval, the warnings, the report's stops, seconds and totals, and turning the
+overall verdict into an exit code are only tested.
 
 **A log's text.** These are proved:
 - A log is accepted only if every line was read and accepted. Otherwise the first line that's refused,
-  or that has no ending, is the one reported. A definition that differs from the first is found when it
-  ends, and reported at its `dictionary` line.
+  or that has no ending, is the one reported. If a definition is refused for differing from the first,
+  its `dictionary` line is reported.
 - No line of a definition adds a record or changes which dictionary is in force, and a name keeps its first
   definition.
-- Two definitions are taken as the same if their channels are identical, and only if they have the same
-  names and units in the same order, and show every raw number alike.
-- Every accepted line but a blank one, a comment or part of a dictionary adds at least one record. The
+- When two definitions are compared, an exact copy passes. Any that passes has the same channels and units
+  in the same order, and shows every raw number alike.
+- Apart from blank lines, comments and definitions, every accepted line adds at least one record. The
   last that it adds has the line's time, and is a loss just when the line says `loss`.
 - A time, or a value in a refresh, that's written can't be read back as a different one. In particular,
   a stale value's word can't be read as current.
 
-That a whole log reads back as the records that were written is only tested. So are which lines count
-as damaged, that sound ones are accepted, reading dictionaries and their scales, telling a change, a
-refresh, a switch and an end apart, reading a change's numbers, and giving each channel its own value.
-That every repeat is compared, that other spellings are accepted, and that each command's whole answer is
-the same with repeats as without are only tested too. That a change names a channel of the dictionary in force
-is checked as the log is read. No proof rules out a panic.
+The rest of reading and writing a log is only tested. That includes:
+- That a whole log reads back as the records that were written.
+- Which lines count as damaged, and that sound ones are accepted.
+- Reading dictionaries and their scales, and giving each switch or refresh the dictionary that it names.
+- Telling a change, a refresh, a switch and an end apart, reading a change's numbers, and giving each channel
+  its own value.
+- That every repeat is compared with the first definition, so that one which differs is refused.
+- That a repeat may be spelled another way, and that it changes no command's answer.
+
+That a change names a channel of the dictionary in force is checked as the log is read.
 
 **Tests.** Beside the examples, every command is compared with a slow model on generated logs. These have
 up to 28 record lines and three generated dictionaries, any times to the microsecond, any 64-bit raw
 numbers, repeated definitions, and several time zones and spacings. A check's rules are generated too. Other
-tests damage one line of such a log, in 20 ways, and expect it to be refused at that line. Damage that leaves
-a sound log, such as a wrong digit, a line that's lost whole or one that's joined to the comment above it,
-isn't detected. A file's missing last newline can also go unnoticed, if the next file begins with a blank
-line. The scripts in test/ run the built program, on 100,000 records in one file and in a hundred, and `check`
-also on a million.
+tests damage one line of such a log, in 20 ways, and expect it to be refused at that line. The scripts in test/
+run the built program, on 100,000 records in one file and in a hundred, and `check` also on a million.
+
+**Damage that isn't detected.** Nothing finds damage that leaves a sound log, such as a wrong digit, a line
+or a pass that's lost whole, or a line that's joined to the comment above it. A file that was cut short in its
+last line can also go unnoticed, with a wrong value, if it's joined to one that begins with a blank line.
