@@ -44,3 +44,62 @@ Three more refusals are loud, but may surprise:
 - A file that has only a byte-order mark is an empty log by itself, but is refused at the end of a join, or just
   before another mark.
 - A dictionary that changes and keeps its name is refused, which is the open question in NOTES.md.
+
+## 2027-01-07: where the first review didn't look, at b151c2c
+
+**One bug was found, and it's one of speed.** No wrong answer was found.
+
+### Bug: `table --channel` takes minutes for channels that are late in a large dictionary
+The input is a million changes on 4,000 channels (49 MB), and a table of the last twenty:
+
+    awk 'BEGIN {
+      print "dictionary arm"
+      for (i = 0; i < 4000; i++) printf "channel arm.p%04d\n", i
+      print "2027-01-07T10:00:00Z switch arm"
+      for (i = 0; i < 1000000; i++)
+        printf "2027-01-07T10:00:00.%06dZ change arm.p%04d=%d\n", i, i % 4000, i % 997
+    }' > wide.log
+    time tmp/main table wide.log $(seq -f '--channel arm.p%04g' 3980 3999) | md5sum
+
+**It should take about 3 s.** With the log's `channel` lines in reverse order, the same command prints the very
+same bytes in that time. An operator doesn't choose that order, and `--channel` is the way to read a large
+dictionary. No document limits the number of channels, and `check` judges the last fifty of these in 1 s.
+
+**It took 126 s and 160 s,** in two runs. With `--csv` it took 138 s, against 8 s in reverse order. Smaller cases
+show it too, each on a million changes:
+
+| Channels in the dictionary | Asked for | Time |
+|-|-|-|
+| 4,000 | the last 6 | 49 s |
+| 1,000 | the last 20 | 34 s |
+| 400 | the last 20 | 21 s |
+| 400 | the first 20 | 3 s |
+
+### What else was tried
+- Standard input, standard output and a named pipe that each stalled for 400 s. Non-blocking pipes, sockets, a
+  connection that was reset, and signals while reading and while writing.
+- 41 odd units, through tables, CSV, `check`, `pack` and a join. Odd spellings of raw numbers, scales, times,
+  steps, channels and file names, and 40,000 `--at` options.
+- Limits together: a million changes with 4,000 channels and 10,000 losses, or with 50,000 channels. Fifty rules
+  took at most 3 s. A rule for each of 4,000 channels took 49 s.
+- Records that share a time with an `end`, and passes that were packed or expanded before they were joined.
+
+### For the owner to decide
+Each was seen, and is ruled out by no document. The numbers go on from the first review, whose x.txt and
+dictionary are used here too.
+
+7. **A value that's replaced at its own time is never judged.** `10:00:00 refresh arm x=1`, `10:00:05 change x=19`
+   and `10:00:05 end` give only `ok`, and exit code 0. No table shows the 19, and `expand` drops it. A second
+   `change` at 10:00:05 hides it too. That follows from judging snapshots, but does the recorder give `end` the
+   time of its last record, or stamp two samples alike?
+8. **An `expand` that's killed leaves a sound, shorter log.** Four times out of four, SIGTERM left a file that
+   stopped at the end of a line, and `table` read it with no warning. Only `expand`'s own exit status tells.
+   Likewise, in `(armlog pack 1.log; armlog pack 2.log; armlog pack 3.log) | armlog check - …`, a damaged 2.log
+   gives its message, but `check` counts that pass as `ok` and exits with 0, as in case 2.
+9. **A second `--from` or `--to` silently replaces the first,** as `--rules` does in case 1. Given two intervals,
+   `check` and `cut` use only the last, so `check` exited with 0 though a limit was broken in the first.
+
+Two smaller things:
+- In CSV, a negative value is quoted, as `"-1.5"`, and so are the empty cells after it. That's valid CSV, but a
+  script that only splits at commas gets the quotes. A unit of `%` has the same effect.
+- A log may have a time that ends in `+00`, which isn't RFC 3339. It's read as the right time.
