@@ -947,3 +947,60 @@ test "pieces of a log that are joined again match the model" (sketch: Sketch, sp
     }
   })
 }
+
+const past_its_limit = """
+  dictionary arm
+    channel x unit=deg
+  2027-01-07T10:00:00Z refresh arm x=19
+  2027-01-07T10:00:05Z change x=1
+  2027-01-07T10:00:10Z change x=2
+
+  """
+
+const limit_report = """
+  rule x <= 14 deg
+  broken 2027-01-07T10:00:00.000Z 2027-01-07T10:00:05.000Z 5.000000 19 2027-01-07T10:00:00.000Z
+  total ok 5.000000 broken 5.000000 unsure 0.000000
+
+  """
+
+const floor_report = "rule x >= 0 deg\ntotal ok 10.000000 broken 0.000000 unsure 0.000000\n"
+
+test "a check reports the rules of every file, in order" with scenarios {
+  with_tool(() => {
+    write_file("limits.txt", "x <= 14 deg\n")
+    write_file("floor.txt", "x >= 0 deg\n")
+    expect run_command("check - --rules limits.txt --rules floor.txt", input: past_its_limit)
+      == CommandResult { exit_code: 4, stdout: limit_report + floor_report }
+  })
+}
+
+test "each rules file stands alone, and one that's given twice is reported twice" with scenarios {
+  with_tool(() => {
+    write_file("limits.txt", "x <= 14 deg")
+    write_file("floor.txt", "x >= 0 deg\n# no newline after this")
+    files = "--rules floor.txt --rules limits.txt --rules floor.txt"
+    expect run_command("check - {files}", input: past_its_limit)
+      == CommandResult { exit_code: 4, stdout: floor_report + limit_report + floor_report }
+  })
+}
+
+test "the first rules file that's wrong is the one reported" with scenarios {
+  (files, message) = each(
+    ("missing.txt floor.txt", "\"missing.txt\": no such file or folder"),
+    ("floor.txt empty.txt floor.txt", "empty.txt has no rules"),
+    ("empty.txt missing.txt bad.txt", "empty.txt has no rules"),
+    (
+      "floor.txt bad.txt missing.txt floor.txt",
+      "bad.txt, line 2: expected 'CHANNEL OP VALUE [UNIT]', and at most one more after 'while'",
+    ),
+  )
+  with_tool(() => {
+    write_file("floor.txt", "x >= 0 deg\n")
+    write_file("empty.txt", "# none\n")
+    write_file("bad.txt", "# Limits\nx <\n")
+    options = files.words().map(file => " --rules {file}").join("")
+    expect run_command("check -{options}", input: past_its_limit)
+      == CommandResult { exit_code: 2, stderr: "armlog: {message}\n" }
+  })
+}
