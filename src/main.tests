@@ -1004,3 +1004,31 @@ test "the first rules file that's wrong is the one reported" with scenarios {
       == CommandResult { exit_code: 2, stderr: "armlog: {message}\n" }
   })
 }
+
+type RulesFiles = List<[RuleSketch; 2]> where 1 <= it.size <= 3
+
+test "checking several rules files prints what each would alone, and is ok only if each is" (
+  given: Sketch,
+  drawn: RulesFiles,
+  order: [Pick; 3],
+  ends: [Pick; 2],
+) with scenarios {
+  sketch = steadied(given)
+  times = ends.map(choice => time_near(sketch.model(), choice, :same_time)).sorted()
+  command = "check - --from {stamp(times[0])} --to {stamp(times[1])}"
+  with_tool(() => {
+    var options = List<Text>()
+    for i, file in drawn {
+      write_file("{i}.txt", rules_text(file.map(rule => rule.rule(sketch))))
+      options.push(" --rules {i}.txt")
+    }
+
+    chosen = order.map(choice => pick(options, choice))
+    alone = chosen.map(option => run_command(command + option, input: sketch.text()))
+    together = run_command(command + chosen.join(""), input: sketch.text())
+    expect together.stdout == alone.map(result => result.stdout).join("")
+
+    codes = alone.map(result => result.exit_code)
+    expect together.exit_code == if codes.has(4) { 4 } else if codes.has(5) { 5 } else { 0 }
+  })
+}
