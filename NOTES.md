@@ -17,6 +17,8 @@
 8. No broken or unsure instant is left out of a check's report, however brief.
 9. A packed or expanded log gives the same report, and a cut gives the original's report for its interval.
 10. Repeating a definition changes no answer of any command.
+11. Checking several rules files prints what checking each alone would, end to end, and exits with 0 only if
+    each alone would.
 
 ## Other rules
 - Values stay current after a log's last record, unless that's an `end`.
@@ -55,6 +57,7 @@
   began or stopped.
 - A loss while nothing is current changes no snapshot, so it can't be seen in an expanded log.
 - `check` reads its rules before its log, so if both are wrong, it names the rule and exits with 2.
+- With several rules files, a warning about the log itself is still given only once.
 - A rule's channel and unit have to be words that a dictionary could have, or the rule is malformed.
 - A VALUE such as `7` is a name to a channel that has states, and a number to one that has none.
 - A state that's named `undefined` is judged like any other. Only a raw number with no name is undecided.

@@ -92,9 +92,12 @@ A hundred passes with 400 channels take about 15 ms longer to read than one file
     unsure 2027-01-07T10:00:07.000Z 2027-01-07T10:00:18.000Z 11.000000
     total ok 9.000000 broken 0.000000 unsure 11.000000
 
-**Rules.** The file has one on each line, with spacing, blank lines and comments as in a log. Its last line
-needs no newline. A rule is a comparison, `CHANNEL OP VALUE [UNIT]`, which may be followed by `while` and a
-second one. OP is `<`, `<=`, `>`, `>=`, `=` or `!=`. VALUE is a decimal number, written as a scale is, or
+**Rules files.** Repeat `--rules` to check several files. Their rules are reported in order, with no heading
+for a file, and one that's given twice is reported twice. A file has one rule on each line, with spacing, blank
+lines and comments as in a log. Each file stands alone, and its last line needs no newline.
+
+**Rules.** A rule is a comparison, `CHANNEL OP VALUE [UNIT]`, which may be followed by `while` and a second
+one. OP is `<`, `<=`, `>`, `>=`, `=` or `!=`. VALUE is a decimal number, written as a scale is, or
 else a name, with `=` or `!=` and no unit. UNIT is never `while`.
 
 A comparison *fits* a channel with states if it has `=` or `!=`, one of their names and no unit. It fits any
@@ -116,7 +119,8 @@ A broken one also has the worst value of the rule's first channel, and when it f
 the highest for `<` and `<=`, the lowest for `>` and `>=`, and otherwise the first.
 
 **The exit code** is 4 if anything is broken, or else 5 if anything is unsure. Codes 1 to 3 come first. A
-malformed rule, a file without rules or an interval without an instant gives 2, and no report.
+rules file that can't be read, has a malformed rule or has no rules gives 2 and no report, and the first such
+file is the one named. An interval without an instant also gives 2.
 
 Fifty rules on a million changes take about 3 seconds and 90 MB. A very long report takes longer, at up to
 1.5 seconds for a million lines, and so does a log that keeps changing its dictionary while a rule is broken.
@@ -161,8 +165,8 @@ and that every snapshot taken gets its row.
   and cutting change none.
 - The overall verdict is broken just if some rule is broken at some instant, and ok just if all always are ok.
 
-Reading the rules, the default interval, the warnings, the report's stops, seconds and totals, and turning the
-overall verdict into an exit code are only tested.
+Reading the rules and gathering those of several files are only tested. So are the default interval, the
+warnings, the report's stops, seconds and totals, and turning the overall verdict into an exit code.
 
 **A log's text.** These are proved:
 - A log is accepted only if every line was read and accepted. Otherwise the first line that's refused,

@@ -59,10 +59,12 @@ data Interval {
 
 Interval is cli.Cli { from as "--from TIME", to as "--to TIME" }
 
+type Files = List<cli.File> where it.size > 0
+
 data CheckOptions {
-  rules: cli.File,  // the rules, one on each line
-  from: Time?,      // start here, and not at the first record
-  to: Time?,        // stop here, and not at the last record
+  rules: Files,  // the rules, one on each line
+  from: Time?,   // start here, and not at the first record
+  to: Time?,     // stop here, and not at the last record
 } where from is not some(first) or first <= (to else first), "--from is later than --to"
 
 CheckOptions is cli.Cli {
@@ -133,7 +135,7 @@ fn print_check(
   options: CheckOptions,
   add: fn([u8]) fails io.Error,
 ) -> Verdict {
-  limits = load_rules(options.rules)
+  limits = options.rules.flat_map(load_rules)
   log = load(file)
   (from, to) = check.interval(log, Bounds { from: options.from, to: options.to })
     else fail Failure { exit_code: 2, message: "the interval has no instant to check" }

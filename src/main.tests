@@ -985,6 +985,14 @@ test "each rules file stands alone, and one that's given twice is reported twice
   })
 }
 
+test "the help says that --rules can be repeated" with scenarios {
+  with_tool(() => {
+    expect output("check --help")
+      .lines()
+      .any(line => line.contains("--rules FILE") and line.contains("can be repeated"))
+  })
+}
+
 test "the first rules file that's wrong is the one reported" with scenarios {
   (files, message) = each(
     ("missing.txt floor.txt", "\"missing.txt\": no such file or folder"),
