@@ -1040,3 +1040,28 @@ test "checking several rules files prints what each would alone, and is ok only 
     expect together.exit_code == if codes.has(4) { 4 } else if codes.has(5) { 5 } else { 0 }
   })
 }
+
+test "a second --from, --to or --every is refused, even with the same value" with scenarios {
+  at = ["00", "02", "06", "08"].map(second => "2027-01-07T10:00:{second}Z")
+  check = "check arm.log --rules limits.txt"
+  (arguments, option) = each(
+    ("{check} --from {at[0]} --to {at[1]} --from {at[2]} --to {at[3]}", "--from"),
+    ("{check} --from {at[0]} --from {at[2]} --to {at[3]}", "--from"),
+    ("{check} --to {at[3]} --to {at[1]}", "--to"),
+    ("cut arm.log --from {at[0]} --from {at[0]} --to {at[1]}", "--from"),
+    ("cut arm.log --from {at[0]} --to {at[1]} --to={at[1]}", "--to"),
+    ("table --from={at[0]} arm.log --from {at[0]}", "--from"),
+    ("table arm.log --to {at[1]} --to {at[1]}", "--to"),
+    ("table arm.log --every 1s --every 1s", "--every"),
+  )
+  with_tool(() => {
+    write_file("limits.txt", "shoulder <= 14 deg\n")
+    expect usage_error(arguments) == "armlog: {option} was given twice (see --help)\n"
+  })
+}
+
+test "--csv may be repeated" with scenarios {
+  with_tool(() => {
+    expect output("table arm.log --csv --csv") == output("table arm.log --csv")
+  })
+}
