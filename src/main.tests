@@ -1065,3 +1065,44 @@ test "--csv may be repeated" with scenarios {
     expect output("table arm.log --csv --csv") == output("table arm.log --csv")
   })
 }
+
+// For each kind of value that the help names, two that give different answers on arm.log.
+fn two_values(kind: Str) -> [Text; 2] {
+  match kind {
+    "TIME" => ["2027-01-07T10:00:02Z", "2027-01-07T10:00:12Z"]
+    "DURATION" => ["5s", "7s"]
+    "NAME" => ["elbow", "brake"]
+    "FILE" => ["shoulder.txt", "elbow.txt"]
+    else => panic("add two values for {kind}")
+  }
+}
+
+// The options come from the help, so one that's added later is tried too.
+test "an option that's given two values uses both, or else is refused by name" with scenarios {
+  (command, needed) = each(
+    ("table", ""),
+    ("expand", ""),
+    ("pack", ""),
+    ("cut", "--from=2027-01-07T10:00:00Z --to=2027-01-07T10:00:30Z"),
+    ("check", "--rules=shoulder.txt"),
+  )
+  with_tool(() => {
+    write_file("shoulder.txt", "shoulder <= 14 deg\n")
+    write_file("elbow.txt", "elbow >= -46 deg\n")
+    for line in output("{command} --help").lines() {
+      (option, some(kind)) = line.trim().cut_text("  ").0.cut(' ') else continue
+      if not option.starts_with("--") { continue }
+
+      others = needed.words().filter(word => not word.starts_with("{option}="))
+      start = "{command} arm.log {others.join(" ")}".trim()
+      given = two_values(kind).map(value => " {option} {value}")
+      if line.contains("can be repeated") {
+        both = run_command(start + given.join(""))
+        expect both.stderr == ""
+        for one in given { expect run_command(start + one).stdout != both.stdout }
+      } else {
+        expect usage_error(start + given.join("")).contains(option)
+      }
+    }
+  })
+}
