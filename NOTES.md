@@ -19,6 +19,7 @@
 10. Repeating a definition changes no answer of any command.
 11. Checking several rules files prints what checking each alone would, end to end, and exits with 0 only if
     each alone would.
+12. No file, time or step on the command line is silently dropped.
 
 ## Other rules
 - Values stay current after a log's last record, unless that's an `end`.

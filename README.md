@@ -13,6 +13,7 @@ keeping track of which values were stale or unknown. Build it with `stet release
 
 LOG may be `-` for standard input. The exit code is 1 for a damaged log, 2 for a wrong command line
 or a file that can't be read, and 3 if output was lost. `check` has two more, given below.
+`--at`, `--channel`, `--csv` and `--rules` may be repeated. A second `--from`, `--to` or `--every` is refused.
 
     $ out/armlog table examples/maneuver.log --every 5s
     dictionary coarse

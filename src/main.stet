@@ -26,13 +26,16 @@ type Command =
 
 Command is cli.Cli
 
+// This has an item for each time that the flag is given. A second use of a Bool would be refused.
+type RepeatableFlag = List<Bool>
+
 data TableOptions {
   at: List<Time>,        // show this time
   step: Step?,           // show regular times, such as every 500ms
   from: Time?,           // start here, and not at the first record
   to: Time?,             // stop here, and not at the last record
   channels: List<Text>,  // show only this channel
-  csv: Bool,             // print CSV, with a row for each channel at each time
+  csv: RepeatableFlag,   // print CSV, with a row for each channel at each time
 }
   where at.is_empty() or (step is none and from is none and to is none),
     "--at can't be used with --every, --from or --to",
@@ -106,7 +109,7 @@ fn warn(warning: Str) { Log.line("armlog: warning: {system.unquoted_line(warning
 fn print_table(log: records.Log, options: TableOptions, add: fn([u8]) fails io.Error) {
   for warning in warnings.for_table(log, options.schedule(), options.channels) { warn(warning) }
 
-  if options.csv {
+  if not options.csv.is_empty() {
     report.write_csv(log, options.schedule(), options.channels, add)
   } else {
     report.write_text(log, options.schedule(), options.channels, add)
@@ -162,7 +165,7 @@ fn report_error(exit_code: u8, message: Str) -> u8 {
 }
 
 fn main() -> u8 {
-  command = cli.read<Command>("armlog") catch e { return cli.report(e) }
+  command = cli.read<Command>("armlog", reject_repeats: true) catch e { return cli.report(e) }
   var exit_code: u8 = 0
   io.with_stdout(add => { exit_code = run(command, add) }) catch e {
     return match e {
