@@ -1106,3 +1106,72 @@ test "an option that's given two values uses both, or else is refused by name" w
     }
   })
 }
+
+// Checks x against its limit. Each record starts with its second, and semicolons divide them.
+fn checked_records(records: Str, options: Str = "") -> CommandResult {
+  lines = records.split(';').map(record => "2027-01-07T10:00:{record.trim()}\n")
+  checked("x <= 14 deg\n", "dictionary arm\n  channel x unit=deg\n{lines.join("")}", options)
+}
+
+fn never_judged(time: Str) -> Text {
+  "armlog: warning: a value reported at {time} is never judged, since an end follows at the same time\n"
+}
+
+test "a check warns of a last value that shares its time with an end" with scenarios {
+  end = each("end", "refresh -")
+  with_tool(() => {
+    expect checked_records("00Z refresh arm x=1; 05Z change x=19; 05Z {end}") == CommandResult {
+      stdout: "rule x <= 14 deg\ntotal ok 4.999999 broken 0.000000 unsure 0.000000\n",
+      stderr: never_judged("2027-01-07T10:00:05.000Z"),
+    }
+  })
+}
+
+test "an end hides any current value of its own time, and only the first gets a warning"
+    with scenarios {
+  records = each(
+    "05Z refresh arm x=19; 05Z end",
+    "05Z change x=19; 05Z loss; 05Z end",
+    "05Z change x=19; 05Z switch arm; 05Z end; 05Z end",
+    "05Z change x=19; 05Z end; 05Z refresh arm x=1",
+    "03Z end; 05Z refresh arm x=19; 05Z end; 07Z refresh arm x=19; 07Z end",
+  )
+  with_tool(() => {
+    expect checked_records("00Z refresh arm x=1; {records}").stderr
+      == never_judged("2027-01-07T10:00:05.000Z")
+  })
+}
+
+test "other records that share a time get no warning" with scenarios {
+  records = each(
+    "05Z change x=19; 05Z change x=1",
+    "05Z change x=19; 05Z loss",
+    "05Z change x=19; 05Z switch arm",
+    "05Z change x=19; 05Z refresh arm",
+    "05Z change x=19; 05.000001Z end",
+    "05Z loss; 05Z end",
+    "05Z switch arm; 05Z end",
+    "05Z refresh arm x=?; 05Z end",
+    "05Z refresh arm x=19@2027-01-07T10:00:05Z; 05Z end",
+    "05Z end; 05Z refresh arm x=19",
+  )
+  with_tool(() => {
+    expect checked_records("00Z refresh arm x=1; {records}").stderr == ""
+  })
+}
+
+test "a value that's never judged gets no warning outside the bounds that were given"
+    with scenarios {
+  records = "00Z refresh arm x=1; 05Z change x=19; 05Z end; 07Z refresh arm x=19; 07Z end; 09Z end"
+  (option, bound, second) = each(
+    ("--from", "05", "05"),
+    ("--from", "05.000001", "07"),
+    ("--from", "07.000001", ""),
+    ("--to", "05", "05"),
+    ("--to", "04.999999", ""),
+  )
+  with_tool(() => {
+    expect checked_records(records, "{option} 2027-01-07T10:00:{bound}Z").stderr
+      == if second == "" { "" } else { never_judged("2027-01-07T10:00:{second}.000Z") }
+  })
+}
