@@ -656,6 +656,19 @@ fn misfit_warnings(model: Model, limits: [check_model.Rule]) -> Text {
   warnings
 }
 
+fn never_judged(time: Str) -> Text {
+  "armlog: warning: a value reported at {time} is never judged, since an end follows at the same time\n"
+}
+
+fn never_judged_warning(model: Model, from: Int, to: Int) -> Text {
+  times = check_model.times_never_judged(model)
+  if times.first_where(time => from <= time <= to) is some(first) {
+    never_judged(stamp(first))
+  } else {
+    ""
+  }
+}
+
 test "a check matches the model, and so do those of the packed and expanded logs" (
   given: Sketch,
   drawn: [RuleSketch; 4],
@@ -697,6 +710,7 @@ test "a check of any interval matches the model, and so does that of a cut" (
       expect_report(result, model, limits, from, to)
       expect result.stderr
         == misfit_warnings(model, limits)
+          + never_judged_warning(model, from, to)
           + expected_warning(sketch.text(), to, "later verdicts assume")
 
       // A cut's own first and last records give its interval, unless there's no time left for its
@@ -1113,10 +1127,6 @@ fn checked_records(records: Str, options: Str = "") -> CommandResult {
   checked("x <= 14 deg\n", "dictionary arm\n  channel x unit=deg\n{lines.join("")}", options)
 }
 
-fn never_judged(time: Str) -> Text {
-  "armlog: warning: a value reported at {time} is never judged, since an end follows at the same time\n"
-}
-
 test "a check warns of a last value that shares its time with an end" with scenarios {
   end = each("end", "refresh -")
   with_tool(() => {
@@ -1173,5 +1183,42 @@ test "a value that's never judged gets no warning outside the bounds that were g
   with_tool(() => {
     expect checked_records(records, "{option} 2027-01-07T10:00:{bound}Z").stderr
       == if second == "" { "" } else { never_judged("2027-01-07T10:00:{second}.000Z") }
+  })
+}
+
+// In this version most records share a time, and many are current values or ends.
+fn crowded(take sketch: Sketch) -> Sketch {
+  for i, edit step in sketch.steps {
+    if step.layout.zone % 3 != 1 { step.gap = :same_time }
+    match (i + step.layout.spacing) % 4 {
+      0 => step.line = :refresh(step.layout.repeat, 0, [:current(:small(1)); 4])
+      2 => step.line = :end
+      else => {}
+    }
+  }
+
+  sketch
+}
+
+test "a check warns of just the first value that an end hides, with or without bounds" (
+  given: Sketch,
+  ends: [Pick; 2],
+) with scenarios {
+  sketch = crowded(given)
+  model = sketch.model()
+  times = ends.map(choice => time_near(model, choice, :same_time)).sorted()
+  with_tool(() => {
+    for (options, from, to) in [
+      ("", first_micro, last_micro),
+      ("--from {stamp(times[0])}", times[0], last_micro),
+      ("--to {stamp(times[1])}", first_micro, times[1]),
+    ] {
+      result = checked("a < 1", sketch.text(), options)
+      if result.stderr == "armlog: the interval has no instant to check\n" { continue }
+
+      expect result.exit_code is 0 | 4 | 5
+      warnings = result.stderr.lines().filter(line => line.contains("never judged"))
+      expect warnings.map(line => "{line}\n").join("") == never_judged_warning(model, from, to)
+    }
   })
 }
