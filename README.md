@@ -114,6 +114,11 @@ absent, and otherwise `unsure`.
 and last records' times. But if no dictionary is in force at that last time, as after an `end`, `--to`
 defaults to one microsecond earlier.
 
+**A value that's replaced at its own time is never judged,** since it's in no snapshot. If an `end` or a
+`refresh -` follows a record that has the same time and reports a current value, there's a warning, but the
+report and the exit code are the same. It's given once, for the first such time that isn't before a given
+`--from` or after a given `--to`. Other records that share a time get no warning.
+
 **The report.** Each whole stretch of `broken` or `unsure` has its start, its stop and its seconds. It stops
 when the verdict next differs, or at `--to`, so one that starts at `--to` lasts zero seconds and still counts.
 A broken one also has the worst value of the rule's first channel, and when it first had that. The worst is
@@ -166,8 +171,12 @@ and that every snapshot taken gets its row.
   and cutting change none.
 - The overall verdict is broken just if some rule is broken at some instant, and ok just if all always are ok.
 
-Reading the rules and gathering those of several files are only tested. So are the default interval, the
-warnings, the report's stops, seconds and totals, and turning the overall verdict into an exit code.
+It's also proved that the search for a value that's hidden by an end finds the first such time within the
+bounds, and finds none only if there's none. Telling which records are ends or report a current value is only
+tested.
+
+Reading the rules and gathering those of several files are only tested. So are the default interval, giving
+the warnings, the report's stops, seconds and totals, and turning the overall verdict into an exit code.
 
 **A log's text.** These are proved:
 - A log is accepted only if every line was read and accepted. Otherwise the first line that's refused,

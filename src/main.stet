@@ -140,10 +140,11 @@ fn print_check(
 ) -> Verdict {
   limits = options.rules.flat_map(load_rules)
   log = load(file)
-  (from, to) = check.interval(log, Bounds { from: options.from, to: options.to })
+  bounds = Bounds { from: options.from, to: options.to }
+  (from, to) = check.interval(log, bounds)
     else fail Failure { exit_code: 2, message: "the interval has no instant to check" }
 
-  for warning in warnings.for_check(log, limits, to) { warn(warning) }
+  for warning in warnings.for_check(log, limits, bounds, to) { warn(warning) }
   check.write_report(log, limits, from, to, add)
 }
 

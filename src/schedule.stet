@@ -115,7 +115,7 @@ pub fn Schedule.latest_requested(self) -> Time? {
   }
 }
 
-fn Bounds.contains(self, time: Time) -> Bool { (@from else time) <= time <= (@to else time) }
+pub fn Bounds.contains(self, time: Time) -> Bool { (@from else time) <= time <= (@to else time) }
 
 proof fn multiples_are_apart(low: Int, high: Int, step: Int) {
   require 0 <= low < high, step > 0, low % step == 0, high % step == 0
