@@ -1,0 +1,55 @@
+#!/bin/sh
+# A channel's place in its dictionary should make no real difference to a command's time. Each log
+# is written twice, as forward.log and, with its definitions in reverse order, as reverse.log.
+# RECORDS sets their length.
+set -eu
+records=${RECORDS:-100000}
+
+# Runs a command on the log of that name, and prints its seconds on the processor, which depend
+# little on what else is running. Its output and exit code go in NAME.txt.
+timed() {
+  name=$1
+  shift
+  (
+    code=0
+    timeout 100 "$PROGRAM" "$@" "$name.log" > "$name.txt" || code=$?
+    echo "exit $code" >> "$name.txt"
+    times
+  ) | awk -F '[ms ]+' 'NR == 2 { print ($1 + $3) * 60 + $2 + $4 }'
+}
+
+# Takes the expected exit code, and then a command.
+expect_alike() {
+  expected_code=$1
+  shift
+  forward=$(timed forward "$@")
+  reverse=$(timed reverse "$@")
+  if ! awk -v a="$forward" -v b="$reverse" 'BEGIN { exit !(a < 2 * b + 0.5 && b < 2 * a + 0.5) }'; then
+    echo "$*: took $forward s, but $reverse s in reverse order"
+    exit 1
+  fi
+
+  test "$(tail -n 1 forward.txt)" = "exit $expected_code"
+  cmp forward.txt reverse.txt
+}
+
+# Takes an awk program, in which place(i, n) is which of n definitions comes at position i.
+write_logs() {
+  for order in forward reverse; do
+    awk -v order=$order -v records="$records" '
+      function place(i, n) { return order == "forward" ? i : n - 1 - i }
+      function stamp(i) { return sprintf("2027-01-07T10:00:%02d.%06dZ", i / 1000000, i % 1000000) }
+      '"$1" > $order.log
+  done
+}
+
+# The last twenty of 4,000 channels.
+write_logs 'BEGIN {
+  print "dictionary arm"
+  for (i = 0; i < 4000; i++) printf "channel arm.p%04d\n", place(i, 4000)
+  print stamp(0) " switch arm"
+  for (i = 0; i < records; i++) printf "%s change arm.p%04d=%d\n", stamp(i), i % 4000, i % 997
+}'
+last_twenty=$(seq -f '--channel arm.p%04g' 3980 3999)
+expect_alike 0 table $last_twenty
+expect_alike 0 table --csv $last_twenty
