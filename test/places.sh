@@ -19,7 +19,7 @@ timed() {
 }
 
 # Takes the expected exit code, and then a command.
-expect_alike() {
+expect_same_time() {
   expected_code=$1
   shift
   forward=$(timed forward "$@")
@@ -29,7 +29,11 @@ expect_alike() {
     exit 1
   fi
 
-  test "$(tail -n 1 forward.txt)" = "exit $expected_code"
+  for order in forward reverse; do test "$(tail -n 1 $order.txt)" = "exit $expected_code"; done
+}
+
+expect_alike() {
+  expect_same_time "$@"
   cmp forward.txt reverse.txt
 }
 
@@ -53,3 +57,26 @@ write_logs 'BEGIN {
 last_twenty=$(seq -f '--channel arm.p%04g' 3980 3999)
 expect_alike 0 table $last_twenty
 expect_alike 0 table --csv $last_twenty
+
+# Records of every kind, drawn at random, in a log that keeps changing between three dictionaries.
+write_logs 'BEGIN {
+  srand(1)
+  for (book = 0; book < 3; book++) {
+    print "dictionary d" book
+    for (i = 0; i < 4000; i++) printf "channel arm.p%04d scale=%d\n", place(i, 4000), book + 1
+  }
+  for (i = 0; i < records; i++) {
+    kind = rand()
+    value = sprintf("arm.p%04d=%d", 3980 + rand() * 20, rand() * 1000)
+    if (i == 0 || kind < 0.01) print stamp(i) " switch d" int(rand() * 3)
+    else if (kind < 0.02) print stamp(i) " refresh d" int(rand() * 3) " " value
+    else if (kind < 0.03) print stamp(i) " loss"
+    else print stamp(i) " change " value
+  }
+}'
+seq -f 'arm.p%04g < 900 while arm.p3999 > 100' 3980 3999 > limits.txt
+expect_alike 4 check --rules limits.txt
+expect_same_time 0 pack
+expect_same_time 0 cut --from 2027-01-07T10:00:00.01Z --to 2027-01-07T10:00:00.03Z
+expect_alike 0 table $last_twenty
+expect_alike 0 table --csv --every 2us $last_twenty
