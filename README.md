@@ -39,7 +39,8 @@ each time. There, a stale value is in `last_value`, with its loss's time, and ne
     out/armlog expand examples/maneuver.log | out/armlog pack -
 
 The whole log is held in memory. A million changes on 40 channels (40 MB) take about half a second and
-85 MB to cut or pack. Expanded, they're 400 MB, and take 1.2 GB to read back.
+85 MB to cut or pack. Expanded, they're 400 MB, and take 1.2 GB to read back. A channel's place in its
+dictionary makes no real difference to the time.
 
 ## The log
 [examples/maneuver.log](examples/maneuver.log) is a short one. A log is UTF-8 text, and every line has
@@ -161,7 +162,8 @@ expanded log's first and last times, and the warning that a cut runs past the re
   that snapshot.
 
 Reading the options that choose the times and channels is only tested. So are the headings, the warnings,
-and that every snapshot taken gets its row.
+and that every snapshot taken gets its row. The chosen channels are found once for each dictionary's name, and
+that the name still means that dictionary is checked at every row.
 
 **Checks.** These are proved of the stretches that are found, for every log, rule and interval:
 - Each instant of the interval is in a stretch that has its verdict, as defined above. Each stretch is whole.

@@ -81,6 +81,41 @@ test "chosen channels come in the order given, and are unknown if a dictionary l
   })
 }
 
+test "chosen channels follow each dictionary, even one that comes back" with scenarios {
+  log = """
+    dictionary one
+      channel a
+      channel mode 9=hold -1=fault 2=run
+      channel z scale=0.5
+    dictionary two
+      channel z scale=2
+      channel mode 2=park 9=slew
+    2027-01-07T10:00:00Z refresh one a=1 mode=9 z=3
+    2027-01-07T10:00:01Z change mode=-1
+    2027-01-07T10:00:02Z refresh two z=3 mode=9
+    2027-01-07T10:00:03Z refresh one a=4 mode=3 z=5
+
+    """
+  with_tool(() => {
+    expect output("table - --csv --channel z --channel mode --channel a", log) == """
+      time,dictionary,channel,unit,status,value,last_value,lost_at
+      2027-01-07T10:00:00.000Z,one,z,,current,1.5,,
+      2027-01-07T10:00:00.000Z,one,mode,,current,hold,,
+      2027-01-07T10:00:00.000Z,one,a,,current,1,,
+      2027-01-07T10:00:01.000Z,one,z,,current,1.5,,
+      2027-01-07T10:00:01.000Z,one,mode,,current,fault,,
+      2027-01-07T10:00:01.000Z,one,a,,current,1,,
+      2027-01-07T10:00:02.000Z,two,z,,current,6,,
+      2027-01-07T10:00:02.000Z,two,mode,,current,slew,,
+      2027-01-07T10:00:02.000Z,two,a,,unknown,,,
+      2027-01-07T10:00:03.000Z,one,z,,current,2.5,,
+      2027-01-07T10:00:03.000Z,one,mode,,current,undefined(3),,
+      2027-01-07T10:00:03.000Z,one,a,,current,4,,
+
+      """
+  })
+}
+
 // The writer for spreadsheets quotes the rest of a row from a minus sign on.
 test "CSV keeps stale values out of the value column" with scenarios {
   with_tool(() => {

@@ -1,7 +1,7 @@
 // Lays out snapshots as a table, in the units and state names of their dictionaries.
 import csv
 import unicode
-import ./dictionaries { Channel }
+import ./dictionaries { Channel, Dictionary }
 import ./records { Log, Snapshot, Value, snapshot_at }
 import ./schedule { Schedule, each_snapshot }
 import ./times { Time }
@@ -54,22 +54,52 @@ fn Cell.of(channel: Channel, value: Value) -> Cell {
   Cell { name: channel.name, unit: channel.unit(), value, shown }
 }
 
-fn cells(snapshot: Snapshot, wanted: [Text]) -> List<Cell> {
-  claim is_row_of(result, snapshot, wanted)
+// The position of each wanted channel in one dictionary, or none for a channel that it lacks.
+type Places { dictionary: Frozen<Dictionary>?, positions: List<Int?> }
+
+spec fn Places.are_of(self, wanted: [Text]) -> Bool {
+  @positions.size == wanted.size and every i, name in wanted {
+    @positions[i] == channels_in(@dictionary).find_where(channel => channel.name == name)
+  }
+}
+
+fn Places.new(dictionary: Frozen<Dictionary>?, wanted: [Text]) -> Places {
+  claim result.dictionary == dictionary and result.are_of(wanted)
+
+  channels = channels_in(dictionary)
+  positions = wanted.map(name => channels.find_where(channel => channel.name == name))
+  Places { dictionary, positions }
+}
+
+fn channels_in(dictionary: Frozen<Dictionary>?) -> [Channel] {
+  if dictionary is some(in_force) { in_force.channels } else { [] }
+}
+
+// The channels that a table shows. Each dictionary is searched for them once, and not at every row.
+type Columns {
+  wanted: [Text],
+  places: Map<Text, Places> = Map(),  // by the dictionary's name
+}
+  claim every _, known in @places { known.are_of(@wanted) }
+
+fn Columns.cells(edit self, snapshot: Snapshot) -> List<Cell> {
+  claim @wanted == old @wanted and is_row_of(result, snapshot, @wanted)
 
   var found = List<Cell>()
-  channels: [Channel] = if snapshot.dictionary is some(dictionary) {
-    dictionary.channels
-  } else {
-    []
-  }
-
-  if wanted.is_empty() {
+  dictionary = snapshot.dictionary
+  channels = channels_in(dictionary)
+  if @wanted.is_empty() {
     for i, channel in channels { found.push(Cell.of(channel, snapshot.values[i])) }
+    return found
   }
 
-  for name in wanted {
-    position = channels.find_where(channel => channel.name == name)
+  places = @places.get_or_insert_by(dictionary?.name else "", () => Places.new(dictionary, @wanted))
+  if places.dictionary != dictionary { panic("a dictionary's name is unique in a log") }
+
+  for column, name in @wanted {
+    invariant found.size == column and every i, cell in found { cell.is_for(snapshot, @wanted[i]) }
+
+    position = places.positions[column]
     found.push(
       if position is some(i) { Cell.of(channels[i], snapshot.values[i]) } else { Cell { name } }
     )
@@ -91,14 +121,14 @@ pub fn write_text<E>(log: Log, schedule: Schedule, wanted: [Text], add: fn([u8])
     is_row_of(row, snapshot, wanted) and is_title_of(page.title, snapshot)
   }
 
-  var open: Page? = none
+  var open: Page? = none, columns = Columns { wanted }
   each_snapshot(log, schedule, (time, snapshot) => {
     if open is some(page) and not page.has_room_for(snapshot) {
       add("{page.text()}\n")
       open = none
     }
 
-    row = cells(snapshot, wanted)
+    row = columns.cells(snapshot)
     if open is none { open = Page.new(title_for(snapshot), row) }
     if edit open is some(page) { page.add_row(time, row) }
   })
@@ -178,9 +208,9 @@ pub fn write_csv<E>(log: Log, schedule: Schedule, wanted: [Text], add: fn([u8]) 
   }
 
   add("time,dictionary,channel,unit,status,value,last_value,lost_at\n")
-  var writer = csv.Writer.for_people(',', line_ending: :lf)
+  var writer = csv.Writer.for_people(',', line_ending: :lf), columns = Columns { wanted }
   each_snapshot(log, schedule, (time, snapshot) => {
-    write_csv_rows(edit writer, time, snapshot.dictionary?.name else "", cells(snapshot, wanted))
+    write_csv_rows(edit writer, time, snapshot.dictionary?.name else "", columns.cells(snapshot))
     add(writer.take_text())
   })
 }

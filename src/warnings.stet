@@ -8,9 +8,10 @@ import ./times { Time }
 import ./verdicts
 
 pub fn for_table(log: Log, schedule: Schedule, wanted: [Text]) -> List<Text> {
+  used = dictionaries_used(log)
   var warnings = List<Text>()
   for name in wanted {
-    if not log.records.any(record => dictionary_of(record.event) is some(used) and used.has(name)) {
+    if not used.any(dictionary => dictionary.has(name)) {
       warnings.push("no dictionary that the log uses has a channel '{name}'")
     }
   }
@@ -30,14 +31,10 @@ pub fn for_cut(log: Log, to: Time) -> Text? {
 
 // `given` has the bounds on the command line, and `to` is the last instant that's checked.
 pub fn for_check(log: Log, rules: [Rule], given: Bounds, to: Time) -> List<Text> {
-  var used = Map<Text, Frozen<Dictionary>>()
-  for record in log.records {
-    if dictionary_of(record.event) is some(dictionary) { used[dictionary.name] = dictionary }
-  }
-
+  used = dictionaries_used(log)
   var warnings = List<Text>()
   for comparison in rules.flat_map(rule => rule.comparisons()) {
-    if not used.any((_, dictionary) => verdicts.fits(comparison, dictionary)) {
+    if not used.any(dictionary => verdicts.fits(comparison, dictionary)) {
       warnings.push(
         "no dictionary that the log uses has a channel '{comparison.channel}' that fits '{comparison}'"
       )
@@ -117,6 +114,15 @@ fn reports_a_current_value(event: Event) -> Bool {
 fn stop_before(log: Log, time: Time) -> Time? {
   last = try log.records.last()
   if last.time < time and not is_end(last.event) { last.time } else { none }
+}
+
+fn dictionaries_used(log: Log) -> List<Frozen<Dictionary>> {
+  var used = Map<Text, Frozen<Dictionary>>()
+  for record in log.records {
+    if dictionary_of(record.event) is some(dictionary) { used[dictionary.name] = dictionary }
+  }
+
+  used.values()
 }
 
 fn dictionary_of(event: Event) -> Frozen<Dictionary>? {
