@@ -1,7 +1,7 @@
 #!/bin/sh
-# A channel's place in its dictionary should make no real difference to a command's time. Each log
-# is written twice, as forward.log and, with its definitions in reverse order, as reverse.log.
-# RECORDS sets their length.
+# A channel's place in its dictionary, or a state's in its list, should make no real difference to a
+# command's time. Each log is written twice, as forward.log and, with its definitions in reverse
+# order, as reverse.log. RECORDS sets their length.
 set -eu
 records=${RECORDS:-100000}
 
@@ -80,3 +80,17 @@ expect_same_time 0 pack
 expect_same_time 0 cut --from 2027-01-07T10:00:00.01Z --to 2027-01-07T10:00:00.03Z
 expect_alike 0 table $last_twenty
 expect_alike 0 table --csv --every 2us $last_twenty
+
+# The last six of 4,096 states, on each of 40 channels.
+write_logs 'BEGIN {
+  srand(1)
+  print "dictionary arm"
+  for (c = 0; c < 40; c++) {
+    printf "channel c%d", c
+    for (i = 0; i < 4096; i++) printf " %d=s%d", place(i, 4096), place(i, 4096)
+    print ""
+  }
+  print stamp(0) " switch arm"
+  for (i = 0; i < records; i++) printf "%s change c%d=%d\n", stamp(i), i % 40, 4090 + rand() * 6
+}'
+expect_alike 0 table
