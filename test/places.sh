@@ -94,3 +94,27 @@ write_logs 'BEGIN {
   for (i = 0; i < records; i++) printf "%s change c%d=%d\n", stamp(i), i % 40, 4090 + rand() * 6
 }'
 expect_alike 0 table
+
+# Here the numbers rise with gaps in both logs, and the names are what's reversed. So the values are
+# the last and highest of their list in one log, and the first and lowest in the other.
+write_logs 'function number(i) { return 7 * i + i % 3 - 9000 }
+BEGIN {
+  srand(1)
+  print "dictionary arm"
+  for (c = 0; c < 2; c++) {
+    printf "channel c%d", c
+    for (i = 0; i < 100000; i++) printf " %d=s%d", number(i), place(i, 100000)
+    print ""
+  }
+  print stamp(0) " switch arm"
+  for (i = 0; i < records; i++) {
+    if (rand() < 0.01) print stamp(i) " loss"
+    else printf "%s change c%d=%d\n", stamp(i), i % 2, number(place(99994 + int(rand() * 6), 100000))
+  }
+}'
+for channel in c0 c1; do seq -f "$channel != s%g" 99994 99999; done > limits.txt
+expect_alike 4 check --rules limits.txt
+expect_alike 0 table --csv --channel c1
+expect_same_time 0 pack
+expect_same_time 0 expand
+expect_same_time 0 cut --from 2027-01-07T10:00:00.01Z --to 2027-01-07T10:00:00.03Z
