@@ -40,7 +40,7 @@ each time. There, a stale value is in `last_value`, with its loss's time, and ne
 
 The whole log is held in memory. A million changes on 40 channels (40 MB) take about half a second and
 85 MB to cut or pack. Expanded, they're 400 MB, and take 1.2 GB to read back. A channel's place in its
-dictionary makes no real difference to the time.
+dictionary makes no real difference to the time, and nor does a state's place in its list.
 
 ## The log
 [examples/maneuver.log](examples/maneuver.log) is a short one. A log is UTF-8 text, and every line has
@@ -208,7 +208,8 @@ That a change names a channel of the dictionary in force is checked as the log i
 up to 28 record lines and three generated dictionaries, any times to the microsecond, any 64-bit raw
 numbers, repeated definitions, and several time zones and spacings. A check's rules are generated too. Other
 tests damage one line of such a log, in 20 ways, and expect it to be refused at that line. The scripts in test/
-run the built program, on 100,000 records in one file and in a hundred, and `check` also on a million.
+run the built program, on 100,000 records in one file and in a hundred, and `check` also on a million. One
+times the commands on thousands of channels and states, and again with their order reversed.
 
 **Damage that isn't detected.** Nothing finds damage that leaves a sound log, such as a wrong digit, a line
 or a pass that's lost whole, or a line that's joined to the comment above it. A file that was cut short in its

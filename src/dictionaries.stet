@@ -3,9 +3,14 @@ import ./exact { Number, shifts_add_up, spells }
 
 pub data Dictionary { name: Text, channels: List<Channel> }
 pub data Channel { name: Text, meaning: Meaning }
-pub data State { raw: Int, name: Text }
 
-pub type Meaning = scaled(scale: Number, offset: Number, unit: Text) | states(List<State>)
+// `place` is its position in the channel's definition, and only decides how that's written again.
+pub data State { raw: Int, name: Text, place: Size }
+
+// They're in order of their raw numbers, so that one can be found by binary search.
+pub type States = List<State> where it.map(state => state.raw).is_sorted()
+
+pub type Meaning = scaled(scale: Number, offset: Number, unit: Text) | states(States)
 
 pub fn Dictionary.has(self, name: Str) -> Bool { @channels.any(channel => channel.name == name) }
 
@@ -48,7 +53,7 @@ fn Channel.is_like(self, other: Channel) -> Bool {
       unit == other_unit and scale.compare(other_scale) == 0 and offset.compare(other_offset) == 0
     }
     (:states(states), :states(others)) =>
-      states.sorted_by(state => state.raw) == others.sorted_by(state => state.raw)
+      states.map(state => (state.raw, state.name)) == others.map(state => (state.raw, state.name))
     else => false
   }
 }
@@ -74,8 +79,23 @@ pub fn Channel.show(self, raw: Int) -> Text {
 
   match @meaning {
     :scaled(scale, offset, _) => scale.times(raw).plus(offset).text()
-    :states(states) => states.first_where(state => state.raw == raw)?.name else "undefined({raw})"
+    :states(states) => state_for(states, raw)?.name else "undefined({raw})"
   }
+}
+
+fn state_for(states: States, raw: Int) -> read State? {
+  // Most states are numbered without gaps, and then there's no need to search.
+  if raw.checked_sub((try states.first()).raw) is some(distance)
+      and states.get(distance) is some(guess)
+      and guess.raw == raw {
+    return guess
+  }
+
+  // For the first few, a scan is quicker than a binary search of a long list.
+  if states.first_items(8).first_where(each => each.raw == raw) is some(early) { return early }
+
+  state = try states.get(states.partition_point(each => each.raw < raw))
+  if state.raw == raw { state } else { none }
 }
 
 // This is empty if the channel has no unit.

@@ -15,12 +15,34 @@ test "a raw number is multiplied by the scale, and then the offset is added" {
 test "a state is shown by its name, and a number that has none is never guessed" {
   brake = Channel {
     name: "brake",
-    meaning: :states([State { raw: 0, name: "off" }, State { raw: 5, name: "on" }]),
+    meaning: :states([
+      State { raw: 0, name: "off", place: 0 },
+      State { raw: 5, name: "on", place: 1 },
+    ]),
   }
 
   expect brake.show(0) == "off" and brake.show(5) == "on"
   expect brake.show(1) == "undefined(1)"
   expect brake.unit() == ""
+}
+
+type Numbers = List<Int> where it.size <= 40
+
+test "every state of a long list is found, whatever their numbers and order" (
+  drawn: Numbers,
+  start: i8,
+) {
+  run = List.filled_by(20, i => Int(start) + i)
+  for listed in [run, run.reversed(), run + drawn, drawn + run.map(raw => raw * 3), drawn] {
+    numbers = Set.of(listed).keys()
+    if numbers.is_empty() { continue }
+
+    settings = numbers.map(raw => "{raw}=s{raw}").join(" ")
+    channel = fields.read_channel("mode", settings.words().list())
+    for raw in numbers + run + [Int.min_value(), Int(start) - 1, Int(start) + 20, Int.max_value()] {
+      expect channel.show(raw) == if numbers.has(raw) { "s{raw}" } else { "undefined({raw})" }
+    }
+  }
 }
 
 // Each channel is its name and settings, and they're divided by semicolons.

@@ -116,7 +116,7 @@ pub fn read_channel(name: Str, settings: [Str]) -> Channel {
         raw = key.to_int()
           else fail problem("'{key}' isn't scale, offset, unit or a state's number")
         if states.has(raw) { fail problem("state {raw} is given twice") }
-        states[raw] = State { raw, name: read_name(value) }
+        states[raw] = State { raw, name: read_name(value), place: states.size }
       }
     }
   }
@@ -128,7 +128,9 @@ pub fn read_channel(name: Str, settings: [Str]) -> Channel {
   meaning: Meaning = if states.is_empty() {
     :scaled(scale else Number.whole(1), offset else Number.whole(0), unit else "")
   } else {
-    :states(states.values())
+    var sorted = states.values()
+    sorted.sort_by(state => state.raw)
+    :states(sorted)
   }
 
   Channel { name: read_name(name), meaning }

@@ -74,7 +74,8 @@ fn settings(channel: Channel) -> Text {
       if not unit.is_empty() { text.add(" unit={unit}") }
       text
     }
-    :states(states) => states.map(state => " {state.raw}={state.name}").join("")
+    :states(states) =>
+      states.sorted_by(state => state.place).map(state => " {state.raw}={state.name}").join("")
   }
 }
 

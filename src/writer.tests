@@ -16,7 +16,7 @@ test "a log in the writer's own layout is written back unchanged" {
   text = """
     dictionary v1
       channel a scale=0.010 offset=-1.5 unit=N·m
-      channel b -1=fault 1=on
+      channel b 1=on -1=fault 0=off
       channel c
     2027-01-07T10:00:00.000Z refresh v1 a=-9223372036854775808 b=? c=1@2027-01-07T09:00:00.000001Z
     2027-01-07T10:00:01.000Z change b=1 a=2
