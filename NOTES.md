@@ -65,7 +65,7 @@
 - The warning that a value is never judged is given for any channel, whether or not a rule names it or it's
   past a limit, and even if other records of that time come between the value and the end.
 - That warning needs the value's own record, which `expand` drops, and so does a cut that starts at that time.
-  An interval with no instant is refused without it.
+  `pack` drops it only if the value didn't change. An interval with no instant is refused without the warning.
 - With both `--from` and `--to`, even an empty log has instants to check, and every rule is unsure.
 - A cut up to the last microsecond of the year 9999 has no room for its `end`, so `check` needs `--to` to
   cover all of its interval.

@@ -174,8 +174,8 @@ that the name still means that dictionary is checked at every row.
 - The overall verdict is broken just if some rule is broken at some instant, and ok just if all always are ok.
 
 It's also proved that the search for a value that's hidden by an end finds the first such time within the
-bounds, and finds none only if there's none. Telling which records are ends or report a current value is only
-tested.
+bounds, and finds none only if there's none. Telling which records are ends or report a current value, and
+which times are within the bounds, is only tested.
 
 Reading the rules and gathering those of several files are only tested. So are the default interval, giving
 the warnings, the report's stops, seconds and totals, and turning the overall verdict into an exit code.

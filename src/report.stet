@@ -55,6 +55,7 @@ fn Cell.of(channel: Channel, value: Value) -> Cell {
 }
 
 // The position of each wanted channel in one dictionary, or none for a channel that it lacks.
+// `dictionary` has the same type as a snapshot's, which keeps comparing the two quick at any size.
 type Places { dictionary: Frozen<Dictionary>?, positions: List<Int?> }
 
 spec fn Places.are_of(self, wanted: [Text]) -> Bool {
