@@ -1257,3 +1257,175 @@ test "a check warns of just the first value that an end hides, with or without b
     }
   })
 }
+
+test "a table follows its channels through a loss, two dictionaries and none" with scenarios {
+  log = """
+    dictionary coarse
+      channel elbow scale=0.5 unit=deg
+      channel brake 0=released 1=engaged
+    dictionary fine
+      channel elbow scale=0.01 unit=deg
+    2027-01-07T10:00:00Z refresh coarse elbow=25 brake=1
+    2027-01-07T10:00:01Z loss
+    2027-01-07T10:00:02Z refresh fine elbow=1275
+    2027-01-07T10:00:03Z end
+    2027-01-07T10:00:04Z switch coarse
+    2027-01-07T10:00:04Z change brake=0
+
+    """
+  with_tool(() => {
+    expect output("table - --every 1s --channel brake --channel elbow", log) == """
+      dictionary coarse
+      time                              brake  elbow[deg]
+      2027-01-07T10:00:00.000Z        engaged        12.5
+      2027-01-07T10:00:01.000Z  stale:engaged  stale:12.5
+
+      dictionary fine
+      time                      brake  elbow[deg]
+      2027-01-07T10:00:02.000Z      ?       12.75
+
+      no data
+      time                      brake  elbow
+      2027-01-07T10:00:03.000Z      ?      ?
+
+      dictionary coarse
+      time                         brake  elbow[deg]
+      2027-01-07T10:00:04.000Z  released           ?
+
+      """
+  })
+}
+
+test "a cut keeps the order of a channel's states, and the time of the first of two losses"
+    with scenarios {
+  log = """
+    dictionary arm
+      channel elbow unit=deg scale=0.5
+      channel mode 9=hold -1=fault 2=run
+      channel grip
+    2027-01-07T10:00:00Z refresh arm elbow=25 mode=9
+    2027-01-07T10:00:02Z loss
+    2027-01-07T10:00:03Z loss
+    2027-01-07T11:00:06+01:00 change mode=2
+
+    """
+  with_tool(() => {
+    result = run_command("cut - --from 2027-01-07T10:00:04Z --to 2027-01-07T10:00:09Z", input: log)
+    expect result.exit_code == 0
+    expect result.stderr.contains("the log stops at 2027-01-07T10:00:06.000Z")
+    expect result.stdout == """
+      dictionary arm
+        channel elbow scale=0.5 unit=deg
+        channel mode 9=hold -1=fault 2=run
+        channel grip
+      2027-01-07T10:00:04.000Z refresh arm elbow=25@2027-01-07T10:00:02.000Z mode=9@2027-01-07T10:00:02.000Z grip=?
+      2027-01-07T10:00:06.000Z change mode=2
+      2027-01-07T10:00:09.000001Z end
+
+      """
+  })
+}
+
+test "packing turns a refresh into a loss, a switch or an end, and keeps the last record"
+    with scenarios {
+  log = """
+    dictionary arm
+      channel a
+      channel b
+    dictionary spare
+      channel a scale=2
+    2027-01-07T10:00:00Z refresh arm a=1 b=2
+    2027-01-07T10:00:01Z refresh arm a=1 b=2
+    2027-01-07T10:00:02Z refresh arm a=1 b=2@2027-01-07T10:00:02Z
+    2027-01-07T10:00:03Z refresh spare a=?
+    2027-01-07T10:00:04Z refresh -
+    2027-01-07T10:00:05Z refresh arm a=3 b=4
+    2027-01-07T10:00:06Z refresh arm a=3 b=4
+
+    """
+  with_tool(() => {
+    expect output("pack -", log) == """
+      dictionary arm
+        channel a
+        channel b
+      2027-01-07T10:00:00.000Z refresh arm a=1 b=2
+      2027-01-07T10:00:02.000Z loss
+      2027-01-07T10:00:02.000Z change a=1
+      dictionary spare
+        channel a scale=2
+      2027-01-07T10:00:03.000Z switch spare
+      2027-01-07T10:00:04.000Z end
+      2027-01-07T10:00:05.000Z refresh arm a=3 b=4
+      2027-01-07T10:00:06.000Z refresh arm a=3 b=4
+
+      """
+  })
+}
+
+test "a log may start with two byte-order marks, and have another on a later line" with scenarios {
+  log = [
+    "\u{feff}\u{feff}dictionary arm\r\n",
+    "  channel x unit=deg\r\n",
+    "2027-01-07T10:00:00Z refresh arm x=1\r\n",
+    "\u{feff}2027-01-07T10:00:02Z loss\r\n",
+    "2027-01-07T10:00:05Z change x=14\r\n",
+    "2027-01-07T10:00:06Z change x=2\r\n",
+  ].join("")
+  with_tool(() => {
+    expect checked("\u{feff}x <= 14 deg\r\n", log) == CommandResult {
+      exit_code: 5,
+      stdout: """
+        rule x <= 14 deg
+        unsure 2027-01-07T10:00:02.000Z 2027-01-07T10:00:05.000Z 3.000000
+        total ok 3.000000 broken 0.000000 unsure 3.000000
+
+        """,
+    }
+  })
+}
+
+test "a file that holds only a byte-order mark is an empty log" with scenarios {
+  with_tool(() => {
+    expect output("table - --csv --at 2027-01-07T10:00:00Z", "\u{feff}") == """
+      time,dictionary,channel,unit,status,value,last_value,lost_at
+      2027-01-07T10:00:00.000Z,,,,unknown,,,
+
+      """
+  })
+}
+
+test "a byte-order mark on a later line of the rules is refused, before the log is read"
+    with scenarios {
+  with_tool(() => {
+    result = checked("x <= 14 deg\n\u{feff}x >= 0 deg\n", "nonsense\n")
+    expect result.exit_code == 2 and result.stdout == ""
+    expect result.stderr.starts_with("armlog: limits.txt, line 2: ")
+  })
+}
+
+test "a log whose last line has no ending is refused" with scenarios {
+  with_tool(() => {
+    write_file(
+      "short.log",
+      """
+        dictionary arm
+          channel x unit=deg
+        2027-01-07T10:00:00Z refresh arm x=1
+        2027-01-07T10:00:05Z change x=1
+        """,
+    )
+    expect run_command("expand short.log") == CommandResult {
+      exit_code: 1,
+      stderr: "armlog: short.log, line 4: the line has no ending, so it may have been cut short\n",
+    }
+  })
+}
+
+test "--from can't be even a microsecond later than --to" with scenarios {
+  command = each("table arm.log", "cut arm.log", "check arm.log --rules limits.txt")
+  with_tool(() => {
+    write_file("limits.txt", "shoulder <= 14 deg\n")
+    expect usage_error("{command} --from 2027-01-07T10:00:00.000001Z --to 2027-01-07T10:00:00Z")
+      == "armlog: --from is later than --to (see --help)\n"
+  })
+}
