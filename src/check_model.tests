@@ -1,6 +1,6 @@
 // A slow model of a check's report. It follows README.md, and calls none of the program's code.
 import decimal
-import ./model { Amount, Channel, Line, Model, stamp }
+import ./model { Amount, Channel, Model, stamp }
 import ./sketches { times_around }
 
 // `billionths` is the value, if that's a number.
@@ -101,22 +101,4 @@ pub fn Rule.report(self, model: Model, from: Int, to: Int) -> Text {
   }
 
   "{text}total {totals.map((verdict, micros) => "{verdict} {decimal.text(micros, 6)}").join(" ")}\n"
-}
-
-fn reports_a_current_value(line: Line) -> Bool {
-  line is :change(_)
-    or (line is :refresh(_, entries) and entries.any(entry => entry.1 is :current(_)))
-}
-
-// The times, in order, at which an end follows a line that reports a current value.
-pub fn times_never_judged(model: Model) -> List<Int> {
-  var times = List<Int>()
-  for i, (time, line) in model.lines {
-    same_time = model.lines[..i].filter(earlier => earlier.0 == time)
-    if line is :end | :empty_refresh and same_time.any(each => reports_a_current_value(each.1)) {
-      times.push(time)
-    }
-  }
-
-  times
 }

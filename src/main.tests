@@ -7,6 +7,7 @@ import ./damage { Damage, Fault, damaged }
 import ./model { Model, stamp }
 import ./rule_sketches { RuleSketch, steadied }
 import ./sketches { Gap, Pick, Sketch, first_micro, last_micro, names, pick, times_around }
+import ./warning_model
 
 const maneuver: [u8] = embed "../examples/maneuver.log"
 
@@ -140,23 +141,13 @@ test "a unit can't break a CSV row or run as a formula" with scenarios {
   })
 }
 
-// A command warns if it runs past the last record of a log that has no end.
-fn expected_warning(log: Str, last: Int, assumes: Str = "later rows assume") -> Text {
-  lines = log.lines().map(line => line.words().list())
-  words =
-    lines.last_where(words => words.size > 1 and time.parse(words[0]) is not none) else return ""
-  stop = (time.parse(words[0]) else panic("that's a time")).micros()
-  if words[1..] == ["end"] or words[1..] == ["refresh", "-"] or stop >= last { return "" }
-  "armlog: warning: the log stops at {stamp(stop)}, so {assumes} that nothing changed\n"
-}
-
 fn at_each(times: [Int]) -> Text { times.map(time => " --at {stamp(time)}").join("") }
 
 // Compares the cells at these times, which are in order. The model doesn't say which are quoted.
 fn expect_table(log: Str, model: Model, times: [Int]) {
   last = times.last() else return
   result = run_command("table - --csv{at_each(times)}", input: log)
-  expect result.exit_code == 0 and result.stderr == expected_warning(log, last)
+  expect result.exit_code == 0 and result.stderr == warning_model.past_the_end(log, last)
   expect csv.rows(result.stdout, ',') == model.csv_rows(times)
 }
 
@@ -187,7 +178,8 @@ test "a table at regular times matches the model" (sketch: Sketch, start: Pick, 
   with_tool(() => {
     bounds = "--from {stamp(first)} --to {stamp(last)}"
     result = run_command("table - --csv --every {step}us {bounds}", input: sketch.text())
-    expect result.exit_code == 0 and result.stderr == expected_warning(sketch.text(), last)
+    expect result.exit_code == 0
+      and result.stderr == warning_model.past_the_end(sketch.text(), last)
     expect csv.rows(result.stdout, ',') == model.csv_rows(times)
   })
 }
@@ -200,15 +192,10 @@ test "a table of each record's time matches the model, as text and as CSV" (
 ) with scenarios {
   (model, wanted) = (sketch.model(), channels.map(choice => pick(names, choice)))
   times = model.record_times()
-  used = model.lines.filter_map(((_, line)) => line.book()).flat_map(book => book.channels)
-  warnings = wanted
-    .filter(name => not used.any(channel => channel.name == name))
-    .map(name => "armlog: warning: no dictionary that the log uses has a channel '{name}'\n")
-
   with_tool(() => {
     arguments = "table -" + wanted.map(name => " --channel {name}").join("")
     text = run_command(arguments, input: sketch.text())
-    expect text.exit_code == 0 and text.stderr == warnings.join("")
+    expect text.exit_code == 0 and text.stderr == warning_model.unknown_channels(model, wanted)
     expect text.stdout.lines().map(line => line.words().map(word => "{word}"))
       == model.text_rows(times, wanted)
 
@@ -254,7 +241,8 @@ test "a cut matches the model inside its interval, and knows nothing outside" (
   with_tool(() => {
     result = run_command("cut - --from {stamp(first)} --to {stamp(last)}", input: sketch.text())
     expect result.exit_code == 0
-    expect result.stderr == expected_warning(sketch.text(), last, "after that the cut assumes")
+    expect result.stderr
+      == warning_model.past_the_end(sketch.text(), last, "after that the cut assumes")
 
     piece = result.stdout
     times = times_around(model.record_times() + times_in(piece) + [first, last])
@@ -676,34 +664,6 @@ fn expect_report(
     }
 }
 
-fn misfit_warnings(model: Model, limits: [check_model.Rule]) -> Text {
-  used = model.lines.filter_map(((_, line)) => line.book()).flat_map(book => book.channels)
-  var warnings = ""
-  for rule in limits {
-    for given in [some(rule.limit), rule.condition] {
-      if given is some(comparison) and not used.any(channel => comparison.fits(channel)) {
-        warnings.add("armlog: warning: no dictionary that the log uses has a channel ")
-        warnings.add("'{comparison.channel}' that fits '{comparison.words()}'\n")
-      }
-    }
-  }
-
-  warnings
-}
-
-fn never_judged(time: Str) -> Text {
-  "armlog: warning: a value reported at {time} is never judged, since an end follows at the same time\n"
-}
-
-fn never_judged_warning(model: Model, from: Int, to: Int) -> Text {
-  times = check_model.times_never_judged(model)
-  if times.first_where(time => from <= time <= to) is some(first) {
-    never_judged(stamp(first))
-  } else {
-    ""
-  }
-}
-
 test "a check matches the model, and so do those of the packed and expanded logs" (
   given: Sketch,
   drawn: [RuleSketch; 4],
@@ -744,9 +704,9 @@ test "a check of any interval matches the model, and so does that of a cut" (
       result = checked(rules_text(limits), sketch.text(), bounds)
       expect_report(result, model, limits, from, to)
       expect result.stderr
-        == misfit_warnings(model, limits)
-          + never_judged_warning(model, from, to)
-          + expected_warning(sketch.text(), to, "later verdicts assume")
+        == warning_model.misfits(model, limits)
+          + warning_model.never_judged(model, from, to)
+          + warning_model.past_the_end(sketch.text(), to, "later verdicts assume")
 
       // A cut's own first and last records give its interval, unless there's no time left for its
       // end.
@@ -1167,7 +1127,7 @@ test "a check warns of a last value that shares its time with an end" with scena
   with_tool(() => {
     expect checked_records("00Z refresh arm x=1; 05Z change x=19; 05Z {end}") == CommandResult {
       stdout: "rule x <= 14 deg\ntotal ok 4.999999 broken 0.000000 unsure 0.000000\n",
-      stderr: never_judged("2027-01-07T10:00:05.000Z"),
+      stderr: warning_model.never_judged_at("2027-01-07T10:00:05.000Z"),
     }
   })
 }
@@ -1183,7 +1143,7 @@ test "an end hides any current value of its own time, and only the first gets a 
   )
   with_tool(() => {
     expect checked_records("00Z refresh arm x=1; {records}").stderr
-      == never_judged("2027-01-07T10:00:05.000Z")
+      == warning_model.never_judged_at("2027-01-07T10:00:05.000Z")
   })
 }
 
@@ -1217,7 +1177,11 @@ test "a value that's never judged gets no warning outside the bounds that were g
   )
   with_tool(() => {
     expect checked_records(records, "{option} 2027-01-07T10:00:{bound}Z").stderr
-      == if second == "" { "" } else { never_judged("2027-01-07T10:00:{second}.000Z") }
+      == if second == "" {
+        ""
+      } else {
+        warning_model.never_judged_at("2027-01-07T10:00:{second}.000Z")
+      }
   })
 }
 
@@ -1253,7 +1217,8 @@ test "a check warns of just the first value that an end hides, with or without b
 
       expect result.exit_code is 0 | 4 | 5
       warnings = result.stderr.lines().filter(line => line.contains("never judged"))
-      expect warnings.map(line => "{line}\n").join("") == never_judged_warning(model, from, to)
+      expect warnings.map(line => "{line}\n").join("")
+        == warning_model.never_judged(model, from, to)
     }
   })
 }

@@ -66,6 +66,11 @@ pub fn Line.book(self) -> Book? {
   if self is :refresh(book, _) | :switch(book) { book } else { none }
 }
 
+// The channels of every dictionary that a line names.
+pub fn Model.channels_used(self) -> List<Channel> {
+  @lines.filter_map(((_, line)) => line.book()).flat_map(book => book.channels)
+}
+
 pub fn Model.book_at(self, now: Int) -> Book? {
   for _, (time, line) in reverse @lines {
     if time > now { continue }
