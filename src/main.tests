@@ -414,6 +414,21 @@ test "a wrong command line is refused" with scenarios {
   })
 }
 
+test "every command answers alike for a file and for standard input" with scenarios {
+  (command, exit_code) = each(
+    ("table", 0),
+    ("expand", 0),
+    ("pack", 0),
+    ("cut --from 2027-01-07T10:00:10Z --to 2027-01-07T10:00:25Z", 0),
+    ("check --rules limits.txt", 4),
+  )
+  with_tool(() => {
+    write_file("limits.txt", "shoulder <= 14 deg\n")
+    result = run_command("{command} arm.log")
+    expect result.exit_code == exit_code and result == run_command("{command} -", input: maneuver)
+  })
+}
+
 test "a reader that goes away ends the tool with 141" with scenarios {
   with_tool(() => {
     process = start_command("table arm.log")
@@ -422,18 +437,24 @@ test "a reader that goes away ends the tool with 141" with scenarios {
   })
 }
 
-// Checks the log against these rules.
-fn checked(limits: Str, log: [u8] = maneuver, options: Str = "") -> CommandResult {
-  write_file("limits.txt", limits)
-  write_file("checked.log", log)
-  run_command("check checked.log --rules limits.txt {options}".trim())
+// Checks the log against these rules files, which are named limits1.txt and so on. The same text
+// twice is the same file given twice.
+fn checked(files: [Text], log: [u8] = maneuver, options: Str = "") -> CommandResult {
+  var command = "check -"
+  for text in files {
+    name = "limits{(files.find(text) else panic("it's one of them")) + 1}.txt"
+    write_file(name, text)
+    command.add(" --rules {name}")
+  }
+
+  run_command("{command} {options}".trim(), input: log)
 }
 
 test "a check lists each rule's broken and unsure stretches" with scenarios {
   with_tool(() => {
-    result = checked(
-      "# Limits for this maneuver\nshoulder   <=\t14 deg\n\nelbow >= -46 deg\ngrip != captured\n"
-    )
+    result = checked([
+      "# Limits for this maneuver\nshoulder   <=\t14 deg\n\nelbow >= -46 deg\ngrip != captured\n",
+    ])
     expect result.exit_code == 4 and result.stderr == ""
     expect result.stdout == """
       rule shoulder <= 14 deg
@@ -473,7 +494,7 @@ test "a rule with a condition is unsure only when that matters" with scenarios {
 
     """
   with_tool(() => {
-    result = checked("brake = released while rate > 0.5 deg/s\n", log)
+    result = checked(["brake = released while rate > 0.5 deg/s\n"], log)
     expect result.exit_code == 4 and result.stderr == ""
     expect result.stdout == """
       rule brake = released while rate > 0.5 deg/s
@@ -510,7 +531,7 @@ test "a check misses no instant, and follows a stretch across dictionaries" with
 
     """
   with_tool(() => {
-    result = checked("force <= 0.3 N\nforce > -0.25 N\n", log)
+    result = checked(["force <= 0.3 N\nforce > -0.25 N\n"], log)
     expect result.exit_code == 4 and result.stderr == ""
     expect result.stdout == """
       rule force <= 0.3 N
@@ -530,7 +551,7 @@ test "a check misses no instant, and follows a stretch across dictionaries" with
 test "a check starts and stops where it's asked to" with scenarios {
   with_tool(() => {
     result = checked(
-      "shoulder < 14.1 deg\nbrake = released\n",
+      ["shoulder < 14.1 deg\nbrake = released\n"],
       options: "--from 2027-01-07T10:00:13Z --to 2027-01-07T10:00:18Z",
     )
     expect result.exit_code == 4 and result.stderr == ""
@@ -557,11 +578,8 @@ test "a check is exact at 64 bits, and stops just before an end" with scenarios 
 
     """
   with_tool(() => {
-    write_file(
-      "limits.txt",
-      "count < 9223372036854775807\ncount = 9223372036854775806.0 while brake = engaged",
-    )
-    result = run_command("check - --rules limits.txt", input: log)
+    limits = "count < 9223372036854775807\ncount = 9223372036854775806.0 while brake = engaged"
+    result = checked([limits], log)
     expect result.exit_code == 0 and result.stderr == ""
     expect result.stdout == """
       rule count < 9223372036854775807
@@ -575,14 +593,14 @@ test "a check is exact at 64 bits, and stops just before an end" with scenarios 
 
 test "a check refuses wrong rules, and an interval with no instant" with scenarios {
   with_tool(() => {
-    refused = checked("shoulder <= 14 deg\n# The brake\nbrake < engaged\n")
+    refused = checked(["shoulder <= 14 deg\n# The brake\nbrake < engaged\n"])
     expect refused == CommandResult {
       exit_code: 2,
-      stderr: "armlog: limits.txt, line 3: 'engaged' isn't a decimal number, and a name needs = or != and no unit\n",
+      stderr: "armlog: limits1.txt, line 3: 'engaged' isn't a decimal number, and a name needs = or != and no unit\n",
     }
 
-    expect checked("# none\n\n")
-      == CommandResult { exit_code: 2, stderr: "armlog: limits.txt has no rules\n" }
+    expect checked(["# none\n\n"])
+      == CommandResult { exit_code: 2, stderr: "armlog: limits1.txt has no rules\n" }
     expect usage_error("check arm.log").contains("--rules is needed")
     expect usage_error("check arm.log --rules missing").contains("no such file")
 
@@ -595,7 +613,7 @@ test "a check refuses wrong rules, and an interval with no instant" with scenari
     expect usage_error("check arm.log --rules limits.txt --from {late} --to {early}")
       .contains("--from is later than --to")
     for time in [early, stamp(first_micro)] {
-      expect checked("a < 1", "{time} end\n")
+      expect checked(["a < 1"], "{time} end\n")
         == CommandResult { exit_code: 2, stderr: "armlog: the interval has no instant to check\n" }
     }
   })
@@ -604,7 +622,7 @@ test "a check refuses wrong rules, and an interval with no instant" with scenari
 test "a check warns of a comparison that fits no dictionary" with scenarios {
   with_tool(() => {
     bounds = "--from 2027-01-07T10:00:00Z --to 2027-01-07T10:00:05Z"
-    expect checked("shoulder <= 90 rad\nbrake != engagd\n", options: bounds) == CommandResult {
+    expect checked(["shoulder <= 90 rad\nbrake != engagd\n"], options: bounds) == CommandResult {
       exit_code: 5,
       stdout: """
         rule shoulder <= 90 rad
@@ -623,9 +641,9 @@ test "a check warns of a comparison that fits no dictionary" with scenarios {
     }
 
     // The log uses grip's dictionary, though not in this interval.
-    expect checked("grip = open", options: bounds).stderr == ""
+    expect checked(["grip = open"], options: bounds).stderr == ""
 
-    result = checked("shoulder < 90 deg while wrist > 0", options: bounds)
+    result = checked(["shoulder < 90 deg while wrist > 0"], options: bounds)
     expect result.exit_code == 0 and result.stderr.contains("'wrist'")
   })
 }
@@ -633,12 +651,12 @@ test "a check warns of a comparison that fits no dictionary" with scenarios {
 test "a check warns if it runs past the last record of a log that has no end" with scenarios {
   with_tool(() => {
     late = "--from 2027-01-07T10:00:30Z --to 2027-01-07T10:00:31Z"
-    expect checked("grip = captured", options: late) == CommandResult {
+    expect checked(["grip = captured"], options: late) == CommandResult {
       stdout: "rule grip = captured\ntotal ok 1.000000 broken 0.000000 unsure 0.000000\n",
       stderr: "armlog: warning: the log stops at 2027-01-07T10:00:30.000Z, so later verdicts assume that nothing changed\n",
     }
 
-    ended = checked("grip = captured", concat([maneuver, "2027-01-07T10:00:30.5Z end\n"]), late)
+    ended = checked(["grip = captured"], concat([maneuver, "2027-01-07T10:00:30.5Z end\n"]), late)
     expect ended.exit_code == 5 and ended.stderr == ""
   })
 }
@@ -679,7 +697,7 @@ test "a check matches the model, and so do those of the packed and expanded logs
         output("pack -", sketch.text()),
         output("expand -", sketch.text()),
       ] {
-        result = checked(rules_text(limits), log)
+        result = checked([rules_text(limits)], log)
         if from <= to {
           expect_report(result, model, limits, from, to)
         } else {
@@ -701,7 +719,7 @@ test "a check of any interval matches the model, and so does that of a cut" (
       (a, b) = (time_near(model, ends[0].0, ends[0].1), time_near(model, ends[1].0, ends[1].1))
       (from, to) = (min(a, b), max(a, b))
       bounds = "--from {stamp(from)} --to {stamp(to)}"
-      result = checked(rules_text(limits), sketch.text(), bounds)
+      result = checked([rules_text(limits)], sketch.text(), bounds)
       expect_report(result, model, limits, from, to)
       expect result.stderr
         == warning_model.misfits(model, limits)
@@ -711,9 +729,9 @@ test "a check of any interval matches the model, and so does that of a cut" (
       // A cut's own first and last records give its interval, unless there's no time left for its
       // end.
       piece = run_command("cut - {bounds}", input: sketch.text()).stdout
-      expect_report(checked(rules_text(limits), piece, bounds), model, limits, from, to)
+      expect_report(checked([rules_text(limits)], piece, bounds), model, limits, from, to)
       if to < last_micro {
-        expect_report(checked(rules_text(limits), piece), model, limits, from, to)
+        expect_report(checked([rules_text(limits)], piece), model, limits, from, to)
       }
     }
   )
@@ -766,8 +784,7 @@ test "a check follows broken and unsure stretches from one pass into the next" w
 
     """
   with_tool(() => {
-    write_file("limits.txt", "shoulder <= 14 deg\nbrake = released\n")
-    result = run_command("check - --rules limits.txt", input: log)
+    result = checked(["shoulder <= 14 deg\nbrake = released\n"], log)
     expect result.exit_code == 4 and result.stderr == ""
     expect result.stdout == """
       rule shoulder <= 14 deg
@@ -957,14 +974,7 @@ test "pieces of a log that are joined again match the model" (sketch: Sketch, sp
   })
 }
 
-const past_its_limit = """
-  dictionary arm
-    channel x unit=deg
-  2027-01-07T10:00:00Z refresh arm x=19
-  2027-01-07T10:00:05Z change x=1
-  2027-01-07T10:00:10Z change x=2
-
-  """
+const past_its_limit = log_of_x("00Z refresh arm x=19; 05Z change x=1; 10Z change x=2")
 
 const limit_report = """
   rule x <= 14 deg
@@ -977,19 +987,15 @@ const floor_report = "rule x >= 0 deg\ntotal ok 10.000000 broken 0.000000 unsure
 
 test "a check reports the rules of every file, in order" with scenarios {
   with_tool(() => {
-    write_file("limits.txt", "x <= 14 deg\n")
-    write_file("floor.txt", "x >= 0 deg\n")
-    expect run_command("check - --rules limits.txt --rules floor.txt", input: past_its_limit)
+    expect checked([x_limit, "x >= 0 deg\n"], past_its_limit)
       == CommandResult { exit_code: 4, stdout: limit_report + floor_report }
   })
 }
 
 test "each rules file stands alone, and one that's given twice is reported twice" with scenarios {
   with_tool(() => {
-    write_file("limits.txt", "x <= 14 deg")
-    write_file("floor.txt", "x >= 0 deg\n# no newline after this")
-    files = "--rules floor.txt --rules limits.txt --rules floor.txt"
-    expect run_command("check - {files}", input: past_its_limit)
+    floor = "x >= 0 deg\n# no newline after this"
+    expect checked([floor, "x <= 14 deg", floor], past_its_limit)
       == CommandResult { exit_code: 4, stdout: floor_report + limit_report + floor_report }
   })
 }
@@ -1017,8 +1023,7 @@ test "the first rules file that's wrong is the one reported" with scenarios {
     write_file("empty.txt", "# none\n")
     write_file("bad.txt", "# Limits\nx <\n")
     options = files.words().map(file => " --rules {file}").join("")
-    expect run_command("check -{options}", input: past_its_limit)
-      == CommandResult { exit_code: 2, stderr: "armlog: {message}\n" }
+    expect usage_error("check arm.log{options}") == "armlog: {message}\n"
   })
 }
 
@@ -1032,17 +1037,12 @@ test "checking several rules files prints what each would alone, and is ok only 
 ) with scenarios {
   sketch = steadied(given)
   times = ends.map(choice => time_near(sketch.model(), choice, :same_time)).sorted()
-  command = "check - --from {stamp(times[0])} --to {stamp(times[1])}"
+  bounds = "--from {stamp(times[0])} --to {stamp(times[1])}"
+  files = drawn.map(file => rules_text(file.map(rule => rule.rule(sketch))))
+  chosen = order.map(choice => pick(files, choice))
   with_tool(() => {
-    var options = List<Text>()
-    for i, file in drawn {
-      write_file("{i}.txt", rules_text(file.map(rule => rule.rule(sketch))))
-      options.push(" --rules {i}.txt")
-    }
-
-    chosen = order.map(choice => pick(options, choice))
-    alone = chosen.map(option => run_command(command + option, input: sketch.text()))
-    together = run_command(command + chosen.join(""), input: sketch.text())
+    alone = chosen.map(file => checked([file], sketch.text(), bounds))
+    together = checked(chosen, sketch.text(), bounds)
     expect together.stdout == alone.map(result => result.stdout).join("")
 
     codes = alone.map(result => result.exit_code)
@@ -1116,19 +1116,22 @@ test "an option that's given two values uses both, or else is refused by name" w
   })
 }
 
-// Checks x against its limit. Each record starts with its second, and semicolons divide them.
-fn checked_records(records: Str, options: Str = "") -> CommandResult {
+const x_limit = "x <= 14 deg\n"
+
+// Each record starts with its second, and semicolons divide them.
+fn log_of_x(records: Str) -> Text {
   lines = records.split(';').map(record => "2027-01-07T10:00:{record.trim()}\n")
-  checked("x <= 14 deg\n", "dictionary arm\n  channel x unit=deg\n{lines.join("")}", options)
+  "dictionary arm\n  channel x unit=deg\n{lines.join("")}"
 }
 
 test "a check warns of a last value that shares its time with an end" with scenarios {
   end = each("end", "refresh -")
   with_tool(() => {
-    expect checked_records("00Z refresh arm x=1; 05Z change x=19; 05Z {end}") == CommandResult {
-      stdout: "rule x <= 14 deg\ntotal ok 4.999999 broken 0.000000 unsure 0.000000\n",
-      stderr: warning_model.never_judged_at("2027-01-07T10:00:05.000Z"),
-    }
+    expect checked([x_limit], log_of_x("00Z refresh arm x=1; 05Z change x=19; 05Z {end}"))
+      == CommandResult {
+        stdout: "rule x <= 14 deg\ntotal ok 4.999999 broken 0.000000 unsure 0.000000\n",
+        stderr: warning_model.never_judged_at("2027-01-07T10:00:05.000Z"),
+      }
   })
 }
 
@@ -1142,7 +1145,7 @@ test "an end hides any current value of its own time, and only the first gets a 
     "03Z end; 05Z refresh arm x=19; 05Z end; 07Z refresh arm x=19; 07Z end",
   )
   with_tool(() => {
-    expect checked_records("00Z refresh arm x=1; {records}").stderr
+    expect checked([x_limit], log_of_x("00Z refresh arm x=1; {records}")).stderr
       == warning_model.never_judged_at("2027-01-07T10:00:05.000Z")
   })
 }
@@ -1161,7 +1164,7 @@ test "other records that share a time get no warning" with scenarios {
     "05Z end; 05Z refresh arm x=19",
   )
   with_tool(() => {
-    expect checked_records("00Z refresh arm x=1; {records}").stderr == ""
+    expect checked([x_limit], log_of_x("00Z refresh arm x=1; {records}")).stderr == ""
   })
 }
 
@@ -1176,7 +1179,7 @@ test "a value that's never judged gets no warning outside the bounds that were g
     ("--to", "04.999999", ""),
   )
   with_tool(() => {
-    expect checked_records(records, "{option} 2027-01-07T10:00:{bound}Z").stderr
+    expect checked([x_limit], log_of_x(records), "{option} 2027-01-07T10:00:{bound}Z").stderr
       == if second == "" {
         ""
       } else {
@@ -1212,7 +1215,7 @@ test "a check warns of just the first value that an end hides, with or without b
       ("--from {stamp(times[0])}", times[0], last_micro),
       ("--to {stamp(times[1])}", first_micro, times[1]),
     ] {
-      result = checked("a < 1", sketch.text(), options)
+      result = checked(["a < 1"], sketch.text(), options)
       if result.stderr == "armlog: the interval has no instant to check\n" { continue }
 
       expect result.exit_code is 0 | 4 | 5
@@ -1337,7 +1340,7 @@ test "a log may start with two byte-order marks, and have another on a later lin
     "2027-01-07T10:00:06Z change x=2\r\n",
   ].join("")
   with_tool(() => {
-    expect checked("\u{feff}x <= 14 deg\r\n", log) == CommandResult {
+    expect checked(["\u{feff}x <= 14 deg\r\n"], log) == CommandResult {
       exit_code: 5,
       stdout: """
         rule x <= 14 deg
@@ -1362,9 +1365,9 @@ test "a file that holds only a byte-order mark is an empty log" with scenarios {
 test "a byte-order mark on a later line of the rules is refused, before the log is read"
     with scenarios {
   with_tool(() => {
-    result = checked("x <= 14 deg\n\u{feff}x >= 0 deg\n", "nonsense\n")
+    result = checked(["x <= 14 deg\n\u{feff}x >= 0 deg\n"], "nonsense\n")
     expect result.exit_code == 2 and result.stdout == ""
-    expect result.stderr.starts_with("armlog: limits.txt, line 2: ")
+    expect result.stderr.starts_with("armlog: limits1.txt, line 2: ")
   })
 }
 
