@@ -5,7 +5,8 @@ import server/scenarios { CommandResult, run_command, start_command, write_file 
 import ./check_model
 import ./damage { Damage, Fault, damaged }
 import ./model { Model, stamp }
-import ./rule_sketches { RuleSketch, steadied }
+import ./rule_sketches { RuleSketch }
+import ./sketch_variants { crowded, steadied }
 import ./sketches { Gap, Pick, Sketch, first_micro, last_micro, names, pick, times_around }
 import ./warning_model
 
@@ -1186,20 +1187,6 @@ test "a value that's never judged gets no warning outside the bounds that were g
         warning_model.never_judged_at("2027-01-07T10:00:{second}.000Z")
       }
   })
-}
-
-// In this version most records share a time, and many are current values or ends.
-fn crowded(take sketch: Sketch) -> Sketch {
-  for i, edit step in sketch.steps {
-    if step.layout.zone % 3 != 1 { step.gap = :same_time }
-    match (i + step.layout.spacing) % 4 {
-      0 => step.line = :refresh(step.layout.repeat, 0, [:current(:small(1)); 4])
-      2 => step.line = :end
-      else => {}
-    }
-  }
-
-  sketch
 }
 
 test "a check warns of just the first value that an end hides, with or without bounds" (

@@ -41,8 +41,9 @@ pub type LineSketch =
   | switch(Pick)
   | end
 
-// How a line is spelled, which doesn't change what it means.
-// `repeat` may define a dictionary again, just above the line.
+// How a line is spelled, which doesn't change what it means. `repeat` may define a dictionary
+// again, just above the line. sketch_variants.tests also borrows these numbers, to make other
+// sketches.
 pub data Layout { zone: Pick, spacing: Pick, remark: Pick, has_return: Bool, repeat: Pick }
 
 pub data Step { gap: Gap, line: LineSketch, layout: Layout }
