@@ -1,209 +1,19 @@
-// These tests run the real main on a simulated machine.
-import csv
-import time
+// These tests run the real main on a simulated machine, as do those in end_to_end/.
 import server/scenarios { CommandResult, run_command, start_command, write_file }
 import ./check_model
 import ./damage { Damage, Fault, damaged }
 import ./model { Model, stamp }
 import ./rule_sketches { RuleSketch }
 import ./sketch_variants { crowded, steadied }
-import ./sketches { Gap, Pick, Sketch, first_micro, last_micro, names, pick, times_around }
+import ./sketches { Gap, Pick, Sketch, first_micro, last_micro, pick, times_around }
 import ./warning_model
+import ./end_to_end/helpers {
+  checked, expect_log, expect_table, maneuver, output, rules_text, time_near, times_in, usage_error,
+}
 
-const maneuver: [u8] = embed "../examples/maneuver.log"
-
-fn with_tool(scene: fn()) {
+// Runs the scene on a simulated machine that has the real main, and the example as arm.log.
+pub fn with_tool(scene: fn()) {
   scenarios.run(main, autostart: false, files: [("arm.log", maneuver)], scene)
-}
-
-// Returns what a command printed, which has to be all that it did.
-fn output(arguments: Str, input: Str = "") -> Text {
-  result = run_command(arguments, input: input)
-  expect result.exit_code == 0 and result.stderr == ""
-  result.stdout
-}
-
-// Returns the message for a command line that has to be refused.
-fn usage_error(arguments: Str) -> Text {
-  result = run_command(arguments)
-  expect result.exit_code == 2 and result.stdout == ""
-  result.stderr
-}
-
-test "a table marks stale and unknown values, and starts again for each dictionary" with scenarios {
-  with_tool(() => {
-    expect output("table arm.log --every 5s") == """
-      dictionary coarse
-      time                      shoulder[deg]    elbow[deg]           brake
-      2027-01-07T10:00:00.000Z          12.00        -45.00         engaged
-      2027-01-07T10:00:05.000Z          12.50        -45.25        released
-      2027-01-07T10:00:10.000Z    stale:12.50  stale:-45.25  stale:released
-      2027-01-07T10:00:15.000Z          14.10  stale:-45.25  stale:released
-      2027-01-07T10:00:20.000Z          14.10        -47.00        released
-
-      dictionary fine
-      time                      shoulder[deg]      grip
-      2027-01-07T10:00:25.000Z         14.125         ?
-      2027-01-07T10:00:30.000Z         14.125  captured
-
-      """
-  })
-}
-
-test "a microsecond before the first record, nothing is known" with scenarios {
-  with_tool(() => {
-    expect output("table arm.log --at 2027-01-07T09:59:59.999999Z")
-      == "no data\ntime\n2027-01-07T09:59:59.999999Z\n"
-  })
-}
-
-test "a long table repeats its headings, and loses no row" with scenarios {
-  with_tool(() => {
-    pages =
-      output("table arm.log --every 100ms --to 2027-01-07T10:00:20Z").split_text("\n\n").list()
-    expect pages.map(page => page.lines().size) == [102, 102, 3]
-    expect pages.all(page => page.starts_with("dictionary coarse\ntime "))
-  })
-}
-
-test "chosen channels come in the order given, and are unknown if a dictionary lacks them"
-    with scenarios {
-  with_tool(() => {
-    times = "--at 2027-01-07T10:00:30Z --at 2027-01-07T10:00:00Z"
-    expect output("table arm.log {times} --channel grip --channel shoulder") == """
-      dictionary coarse
-      time                      grip  shoulder[deg]
-      2027-01-07T10:00:00.000Z     ?          12.00
-
-      dictionary fine
-      time                          grip  shoulder[deg]
-      2027-01-07T10:00:30.000Z  captured         14.125
-
-      """
-  })
-}
-
-test "chosen channels follow each dictionary, even one that comes back" with scenarios {
-  log = """
-    dictionary one
-      channel a
-      channel mode 9=hold -1=fault 2=run
-      channel z scale=0.5
-    dictionary two
-      channel z scale=2
-      channel mode 2=park 9=slew
-    2027-01-07T10:00:00Z refresh one a=1 mode=9 z=3
-    2027-01-07T10:00:01Z change mode=-1
-    2027-01-07T10:00:02Z refresh two z=3 mode=9
-    2027-01-07T10:00:03Z refresh one a=4 mode=3 z=5
-
-    """
-  with_tool(() => {
-    expect output("table - --csv --channel z --channel mode --channel a", log) == """
-      time,dictionary,channel,unit,status,value,last_value,lost_at
-      2027-01-07T10:00:00.000Z,one,z,,current,1.5,,
-      2027-01-07T10:00:00.000Z,one,mode,,current,hold,,
-      2027-01-07T10:00:00.000Z,one,a,,current,1,,
-      2027-01-07T10:00:01.000Z,one,z,,current,1.5,,
-      2027-01-07T10:00:01.000Z,one,mode,,current,fault,,
-      2027-01-07T10:00:01.000Z,one,a,,current,1,,
-      2027-01-07T10:00:02.000Z,two,z,,current,6,,
-      2027-01-07T10:00:02.000Z,two,mode,,current,slew,,
-      2027-01-07T10:00:02.000Z,two,a,,unknown,,,
-      2027-01-07T10:00:03.000Z,one,z,,current,2.5,,
-      2027-01-07T10:00:03.000Z,one,mode,,current,undefined(3),,
-      2027-01-07T10:00:03.000Z,one,a,,current,4,,
-
-      """
-  })
-}
-
-// The writer for spreadsheets quotes the rest of a row from a minus sign on.
-test "CSV keeps stale values out of the value column" with scenarios {
-  with_tool(() => {
-    times = "--at 2027-01-07T09:00:00Z --at 2027-01-07T10:00:15Z --at 2027-01-07T10:00:22Z"
-    expect output("table arm.log --csv {times}") == """
-      time,dictionary,channel,unit,status,value,last_value,lost_at
-      2027-01-07T09:00:00.000Z,,,,unknown,,,
-      2027-01-07T10:00:15.000Z,coarse,shoulder,deg,current,14.10,,
-      2027-01-07T10:00:15.000Z,coarse,elbow,deg,stale,,"-45.25","2027-01-07T10:00:07.000Z"
-      2027-01-07T10:00:15.000Z,coarse,brake,,stale,,released,2027-01-07T10:00:07.000Z
-      2027-01-07T10:00:22.000Z,fine,shoulder,deg,unknown,,,
-      2027-01-07T10:00:22.000Z,fine,grip,,unknown,,,
-
-      """
-  })
-}
-
-test "a unit can't break a CSV row or run as a formula" with scenarios {
-  with_tool(() => {
-    input = "dictionary d\nchannel a unit==1,2\n2027-01-07T10:00:00Z refresh d a=1\n"
-    expect output("table - --csv", input).contains(`"'=1,2"`)
-  })
-}
-
-fn at_each(times: [Int]) -> Text { times.map(time => " --at {stamp(time)}").join("") }
-
-// Compares the cells at these times, which are in order. The model doesn't say which are quoted.
-fn expect_table(log: Str, model: Model, times: [Int]) {
-  last = times.last() else return
-  result = run_command("table - --csv{at_each(times)}", input: log)
-  expect result.exit_code == 0 and result.stderr == warning_model.past_the_end(log, last)
-  expect csv.rows(result.stdout, ',') == model.csv_rows(times)
-}
-
-// Compares the whole of a log with the model, around the times of both.
-fn expect_log(log: Str, model: Model) {
-  expect_table(log, model, times_around(model.record_times() + times_in(log)))
-}
-
-fn times_in(log: Str) -> List<Int> {
-  log.words().filter_map(word => time.parse(word).map(moment => moment.micros()))
-}
-
-// Returns a time at or near a record, or else at either end of all time.
-fn time_near(model: Model, choice: Pick, gap: Gap) -> Int {
-  min(pick(times_around(model.record_times()), choice) + gap.micros(), last_micro)
-}
-
-test "a table matches the model" (sketch: Sketch) with scenarios {
-  with_tool(() => expect_log(sketch.text(), sketch.model()))
-}
-
-test "a table at regular times matches the model" (sketch: Sketch, start: Pick, gap: Gap)
-    with scenarios {
-  (model, step) = (sketch.model(), max(gap.micros(), 1))
-  first = time_near(model, start, :same_time)
-  last = min(first + 60 * step - 1, last_micro)
-  times = List.filled_by(60, i => first + i * step).filter(time => time <= last)
-  with_tool(() => {
-    bounds = "--from {stamp(first)} --to {stamp(last)}"
-    result = run_command("table - --csv --every {step}us {bounds}", input: sketch.text())
-    expect result.exit_code == 0
-      and result.stderr == warning_model.past_the_end(sketch.text(), last)
-    expect csv.rows(result.stdout, ',') == model.csv_rows(times)
-  })
-}
-
-type Picks = List<Pick> where it.size <= 3
-
-test "a table of each record's time matches the model, as text and as CSV" (
-  sketch: Sketch,
-  channels: Picks,
-) with scenarios {
-  (model, wanted) = (sketch.model(), channels.map(choice => pick(names, choice)))
-  times = model.record_times()
-  with_tool(() => {
-    arguments = "table -" + wanted.map(name => " --channel {name}").join("")
-    text = run_command(arguments, input: sketch.text())
-    expect text.exit_code == 0 and text.stderr == warning_model.unknown_channels(model, wanted)
-    expect text.stdout.lines().map(line => line.words().map(word => "{word}"))
-      == model.text_rows(times, wanted)
-
-    sheet = run_command("{arguments} --csv", input: sketch.text())
-    expect sheet.exit_code == 0 and sheet.stderr == text.stderr
-    expect csv.rows(sheet.stdout, ',') == model.csv_rows(times, wanted)
-  })
 }
 
 test "a cut that starts during a loss keeps what was stale" with scenarios {
@@ -343,26 +153,6 @@ test "expanding or packing a log changes no table at regular times" (sketch: Ske
   })
 }
 
-test "a table warns of a channel that may be mistyped, and of times after the log stops"
-    with scenarios {
-  with_tool(() => {
-    expect run_command("table arm.log --at 2027-01-07T11:00:00Z --channel grip --channel grp")
-      == CommandResult {
-        stdout: """
-          dictionary fine
-          time                          grip  grp
-          2027-01-07T11:00:00.000Z  captured    ?
-
-          """,
-        stderr: """
-          armlog: warning: no dictionary that the log uses has a channel 'grp'
-          armlog: warning: the log stops at 2027-01-07T10:00:30.000Z, so later rows assume that nothing changed
-
-          """,
-      }
-  })
-}
-
 test "a damaged log prints nothing but its fault" with scenarios {
   with_tool(() => {
     input = "2027-01-07T10:00:01Z loss\n2027-01-07T10:00:00Z loss\n"
@@ -436,19 +226,6 @@ test "a reader that goes away ends the tool with 141" with scenarios {
     process.close_output()
     expect process.wait_for_exit(1m) == 141
   })
-}
-
-// Checks the log against these rules files, which are named limits1.txt and so on. The same text
-// twice is the same file given twice.
-fn checked(files: [Text], log: [u8] = maneuver, options: Str = "") -> CommandResult {
-  var command = "check -"
-  for text in files {
-    name = "limits{(files.find(text) else panic("it's one of them")) + 1}.txt"
-    write_file(name, text)
-    command.add(" --rules {name}")
-  }
-
-  run_command("{command} {options}".trim(), input: log)
 }
 
 test "a check lists each rule's broken and unsure stretches" with scenarios {
@@ -661,8 +438,6 @@ test "a check warns if it runs past the last record of a log that has no end" wi
     expect ended.exit_code == 5 and ended.stderr == ""
   })
 }
-
-fn rules_text(limits: [check_model.Rule]) -> Text { limits.map(rule => rule.words()).join("\n") }
 
 fn expect_report(
   result: CommandResult,
@@ -1210,44 +985,6 @@ test "a check warns of just the first value that an end hides, with or without b
       expect warnings.map(line => "{line}\n").join("")
         == warning_model.never_judged(model, from, to)
     }
-  })
-}
-
-test "a table follows its channels through a loss, two dictionaries and none" with scenarios {
-  log = """
-    dictionary coarse
-      channel elbow scale=0.5 unit=deg
-      channel brake 0=released 1=engaged
-    dictionary fine
-      channel elbow scale=0.01 unit=deg
-    2027-01-07T10:00:00Z refresh coarse elbow=25 brake=1
-    2027-01-07T10:00:01Z loss
-    2027-01-07T10:00:02Z refresh fine elbow=1275
-    2027-01-07T10:00:03Z end
-    2027-01-07T10:00:04Z switch coarse
-    2027-01-07T10:00:04Z change brake=0
-
-    """
-  with_tool(() => {
-    expect output("table - --every 1s --channel brake --channel elbow", log) == """
-      dictionary coarse
-      time                              brake  elbow[deg]
-      2027-01-07T10:00:00.000Z        engaged        12.5
-      2027-01-07T10:00:01.000Z  stale:engaged  stale:12.5
-
-      dictionary fine
-      time                      brake  elbow[deg]
-      2027-01-07T10:00:02.000Z      ?       12.75
-
-      no data
-      time                      brake  elbow
-      2027-01-07T10:00:03.000Z      ?      ?
-
-      dictionary coarse
-      time                         brake  elbow[deg]
-      2027-01-07T10:00:04.000Z  released           ?
-
-      """
   })
 }
 
