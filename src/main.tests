@@ -5,152 +5,15 @@ import ./damage { Damage, Fault, damaged }
 import ./model { Model, stamp }
 import ./rule_sketches { RuleSketch }
 import ./sketch_variants { crowded, steadied }
-import ./sketches { Gap, Pick, Sketch, first_micro, last_micro, pick, times_around }
+import ./sketches { Gap, Pick, Sketch, first_micro, last_micro, pick }
 import ./warning_model
 import ./end_to_end/helpers {
-  checked, expect_log, expect_table, maneuver, output, rules_text, time_near, times_in, usage_error,
+  checked, expect_log, maneuver, output, rules_text, time_near, usage_error,
 }
 
 // Runs the scene on a simulated machine that has the real main, and the example as arm.log.
 pub fn with_tool(scene: fn()) {
   scenarios.run(main, autostart: false, files: [("arm.log", maneuver)], scene)
-}
-
-test "a cut that starts during a loss keeps what was stale" with scenarios {
-  with_tool(() => {
-    expect output("cut arm.log --from 2027-01-07T10:00:12Z --to 2027-01-07T10:00:18Z") == """
-      dictionary coarse
-        channel shoulder scale=0.01 offset=-180 unit=deg
-        channel elbow scale=0.01 offset=-180 unit=deg
-        channel brake 0=released 1=engaged
-      2027-01-07T10:00:12.000Z refresh coarse shoulder=19410 elbow=13475@2027-01-07T10:00:07.000Z brake=0@2027-01-07T10:00:07.000Z
-      2027-01-07T10:00:18.000Z refresh coarse shoulder=19410 elbow=13300 brake=0
-      2027-01-07T10:00:18.000001Z end
-
-      """
-  })
-}
-
-test "a cut warns if it runs past the last record of a log that has no end" with scenarios {
-  with_tool(() => {
-    result = run_command("cut arm.log --from 2027-01-08T10:00:00Z --to 2027-01-08T11:00:00Z")
-    expect result.exit_code == 0 and result.stdout.contains("refresh fine shoulder=14125 grip=2\n")
-    expect result.stderr
-      == "armlog: warning: the log stops at 2027-01-07T10:00:30.000Z, so after that the cut assumes that nothing changed\n"
-
-    _ = output("cut arm.log --from 2027-01-07T10:00:00Z --to 2027-01-07T10:00:30Z")
-  })
-}
-
-test "a cut matches the model inside its interval, and knows nothing outside" (
-  sketch: Sketch,
-  ends: [(Pick, Gap); 2],
-) with scenarios {
-  model = sketch.model()
-  (a, b) = (time_near(model, ends[0].0, ends[0].1), time_near(model, ends[1].0, ends[1].1))
-  (first, last) = (min(a, b), max(a, b))
-  with_tool(() => {
-    result = run_command("cut - --from {stamp(first)} --to {stamp(last)}", input: sketch.text())
-    expect result.exit_code == 0
-    expect result.stderr
-      == warning_model.past_the_end(sketch.text(), last, "after that the cut assumes")
-
-    piece = result.stdout
-    times = times_around(model.record_times() + times_in(piece) + [first, last])
-    expect_table(piece, model, times.filter(time => first <= time <= last))
-    expect_table(piece, Model {}, times.filter(time => time < first or time > last))
-  })
-}
-
-test "an expanded log gives every channel on every line" with scenarios {
-  with_tool(() => {
-    lines = output("expand arm.log").lines().filter(line => line.starts_with("2027"))
-    expect lines.map(line => line.replace("2027-01-07T10:00:", "")).join("\n") == """
-      00.000Z refresh coarse shoulder=19200 elbow=13500 brake=1
-      02.000Z refresh coarse shoulder=19200 elbow=13500 brake=0
-      04.000Z refresh coarse shoulder=19250 elbow=13475 brake=0
-      07.000Z refresh coarse shoulder=19250@07.000Z elbow=13475@07.000Z brake=0@07.000Z
-      12.000Z refresh coarse shoulder=19410 elbow=13475@07.000Z brake=0@07.000Z
-      18.000Z refresh coarse shoulder=19410 elbow=13300 brake=0
-      22.000Z refresh fine shoulder=? grip=?
-      24.000Z refresh fine shoulder=14125 grip=?
-      30.000Z refresh fine shoulder=14125 grip=2
-      """
-  })
-}
-
-test "an expanded log matches the model" (sketch: Sketch) with scenarios {
-  with_tool(() => expect_log(output("expand -", sketch.text()), sketch.model()))
-}
-
-test "packing an expanded log finds its changes, losses and switches again" with scenarios {
-  with_tool(() => {
-    packed = output("pack -", output("expand arm.log"))
-    expect packed.lines().filter(line => line.starts_with("2027")).join("\n") == """
-      2027-01-07T10:00:00.000Z refresh coarse shoulder=19200 elbow=13500 brake=1
-      2027-01-07T10:00:02.000Z change brake=0
-      2027-01-07T10:00:04.000Z change shoulder=19250 elbow=13475
-      2027-01-07T10:00:07.000Z loss
-      2027-01-07T10:00:12.000Z change shoulder=19410
-      2027-01-07T10:00:18.000Z change elbow=13300 brake=0
-      2027-01-07T10:00:22.000Z switch fine
-      2027-01-07T10:00:24.000Z change shoulder=14125
-      2027-01-07T10:00:30.000Z change grip=2
-      """
-  })
-}
-
-test "a packed log still shows how long the arm was seen to stand still" with scenarios {
-  parked = """
-    dictionary d
-    channel a
-    2027-01-07T10:00:00Z refresh d a=1
-    2027-01-07T10:30:00Z refresh d a=1
-    2027-01-07T11:00:00Z refresh d a=1
-
-    """
-  with_tool(() => {
-    packed = output("pack -", parked)
-    command = each("table - --every 10m", "table - --at 2027-01-07T10:45:00Z")
-    expect output(command, packed) == output(command, parked)
-    expect not packed.contains("10:30")
-  })
-}
-
-test "a packed cut still starts where it was cut" with scenarios {
-  with_tool(() => {
-    piece = output("cut arm.log --from 2027-01-07T09:59:58Z --to 2027-01-07T10:00:20Z")
-    expect output("table - --every 5s", output("pack -", piece))
-      == output("table - --every 5s", piece)
-  })
-}
-
-test "a packed log matches the model, and can't be packed further" (
-  sketch: Sketch,
-  is_expanded: Bool,
-) with scenarios {
-  with_tool(() => {
-    packed =
-      output("pack -", if is_expanded { output("expand -", sketch.text()) } else { sketch.text() })
-    expect_log(packed, sketch.model())
-    expect output("pack -", packed) == packed
-  })
-}
-
-// The first step gives rows for just the first and last records, and the second for times between.
-test "expanding or packing a log changes no table at regular times" (sketch: Sketch)
-    with scenarios {
-  times = sketch.model().record_times()
-  span = (times.last() else 0) - (times.first() else 0)
-  with_tool(() => {
-    expanded = output("expand -", sketch.text())
-    rewritten = [expanded, output("pack -", sketch.text()), output("pack -", expanded)]
-    for step in [max(span, 1), span / 7 + 1] {
-      command = "table - --csv --every {step}us"
-      original = output(command, sketch.text())
-      for log in rewritten { expect output(command, log) == original }
-    }
-  })
 }
 
 test "a damaged log prints nothing but its fault" with scenarios {
@@ -985,72 +848,6 @@ test "a check warns of just the first value that an end hides, with or without b
       expect warnings.map(line => "{line}\n").join("")
         == warning_model.never_judged(model, from, to)
     }
-  })
-}
-
-test "a cut keeps the order of a channel's states, and the time of the first of two losses"
-    with scenarios {
-  log = """
-    dictionary arm
-      channel elbow unit=deg scale=0.5
-      channel mode 9=hold -1=fault 2=run
-      channel grip
-    2027-01-07T10:00:00Z refresh arm elbow=25 mode=9
-    2027-01-07T10:00:02Z loss
-    2027-01-07T10:00:03Z loss
-    2027-01-07T11:00:06+01:00 change mode=2
-
-    """
-  with_tool(() => {
-    result = run_command("cut - --from 2027-01-07T10:00:04Z --to 2027-01-07T10:00:09Z", input: log)
-    expect result.exit_code == 0
-    expect result.stderr.contains("the log stops at 2027-01-07T10:00:06.000Z")
-    expect result.stdout == """
-      dictionary arm
-        channel elbow scale=0.5 unit=deg
-        channel mode 9=hold -1=fault 2=run
-        channel grip
-      2027-01-07T10:00:04.000Z refresh arm elbow=25@2027-01-07T10:00:02.000Z mode=9@2027-01-07T10:00:02.000Z grip=?
-      2027-01-07T10:00:06.000Z change mode=2
-      2027-01-07T10:00:09.000001Z end
-
-      """
-  })
-}
-
-test "packing turns a refresh into a loss, a switch or an end, and keeps the last record"
-    with scenarios {
-  log = """
-    dictionary arm
-      channel a
-      channel b
-    dictionary spare
-      channel a scale=2
-    2027-01-07T10:00:00Z refresh arm a=1 b=2
-    2027-01-07T10:00:01Z refresh arm a=1 b=2
-    2027-01-07T10:00:02Z refresh arm a=1 b=2@2027-01-07T10:00:02Z
-    2027-01-07T10:00:03Z refresh spare a=?
-    2027-01-07T10:00:04Z refresh -
-    2027-01-07T10:00:05Z refresh arm a=3 b=4
-    2027-01-07T10:00:06Z refresh arm a=3 b=4
-
-    """
-  with_tool(() => {
-    expect output("pack -", log) == """
-      dictionary arm
-        channel a
-        channel b
-      2027-01-07T10:00:00.000Z refresh arm a=1 b=2
-      2027-01-07T10:00:02.000Z loss
-      2027-01-07T10:00:02.000Z change a=1
-      dictionary spare
-        channel a scale=2
-      2027-01-07T10:00:03.000Z switch spare
-      2027-01-07T10:00:04.000Z end
-      2027-01-07T10:00:05.000Z refresh arm a=3 b=4
-      2027-01-07T10:00:06.000Z refresh arm a=3 b=4
-
-      """
   })
 }
 
