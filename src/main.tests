@@ -3,9 +3,7 @@ import server/scenarios { CommandResult, run_command, start_command, write_file 
 import ./damage { Damage, Fault, damaged }
 import ./model { stamp }
 import ./rule_sketches { RuleSketch }
-import ./sketch_variants { crowded, steadied }
-import ./sketches { Pick, Sketch, first_micro, last_micro, pick }
-import ./warning_model
+import ./sketches { Pick, Sketch, first_micro, last_micro }
 import ./end_to_end/helpers {
   checked, expect_log, maneuver, output, rules_text, time_near, usage_error,
 }
@@ -87,48 +85,6 @@ test "a reader that goes away ends the tool with 141" with scenarios {
     process = start_command("table arm.log")
     process.close_output()
     expect process.wait_for_exit(1m) == 141
-  })
-}
-
-test "a check warns of a comparison that fits no dictionary" with scenarios {
-  with_tool(() => {
-    bounds = "--from 2027-01-07T10:00:00Z --to 2027-01-07T10:00:05Z"
-    expect checked(["shoulder <= 90 rad\nbrake != engagd\n"], options: bounds) == CommandResult {
-      exit_code: 5,
-      stdout: """
-        rule shoulder <= 90 rad
-        unsure 2027-01-07T10:00:00.000Z 2027-01-07T10:00:05.000Z 5.000000
-        total ok 0.000000 broken 0.000000 unsure 5.000000
-        rule brake != engagd
-        unsure 2027-01-07T10:00:00.000Z 2027-01-07T10:00:05.000Z 5.000000
-        total ok 0.000000 broken 0.000000 unsure 5.000000
-
-        """,
-      stderr: """
-        armlog: warning: no dictionary that the log uses has a channel 'shoulder' that fits 'shoulder <= 90 rad'
-        armlog: warning: no dictionary that the log uses has a channel 'brake' that fits 'brake != engagd'
-
-        """,
-    }
-
-    // The log uses grip's dictionary, though not in this interval.
-    expect checked(["grip = open"], options: bounds).stderr == ""
-
-    result = checked(["shoulder < 90 deg while wrist > 0"], options: bounds)
-    expect result.exit_code == 0 and result.stderr.contains("'wrist'")
-  })
-}
-
-test "a check warns if it runs past the last record of a log that has no end" with scenarios {
-  with_tool(() => {
-    late = "--from 2027-01-07T10:00:30Z --to 2027-01-07T10:00:31Z"
-    expect checked(["grip = captured"], options: late) == CommandResult {
-      stdout: "rule grip = captured\ntotal ok 1.000000 broken 0.000000 unsure 0.000000\n",
-      stderr: "armlog: warning: the log stops at 2027-01-07T10:00:30.000Z, so later verdicts assume that nothing changed\n",
-    }
-
-    ended = checked(["grip = captured"], concat([maneuver, "2027-01-07T10:00:30.5Z end\n"]), late)
-    expect ended.exit_code == 5 and ended.stderr == ""
   })
 }
 
@@ -369,82 +325,6 @@ test "pieces of a log that are joined again match the model" (sketch: Sketch, sp
   })
 }
 
-const past_its_limit = log_of_x("00Z refresh arm x=19; 05Z change x=1; 10Z change x=2")
-
-const limit_report = """
-  rule x <= 14 deg
-  broken 2027-01-07T10:00:00.000Z 2027-01-07T10:00:05.000Z 5.000000 19 2027-01-07T10:00:00.000Z
-  total ok 5.000000 broken 5.000000 unsure 0.000000
-
-  """
-
-const floor_report = "rule x >= 0 deg\ntotal ok 10.000000 broken 0.000000 unsure 0.000000\n"
-
-test "a check reports the rules of every file, in order" with scenarios {
-  with_tool(() => {
-    expect checked([x_limit, "x >= 0 deg\n"], past_its_limit)
-      == CommandResult { exit_code: 4, stdout: limit_report + floor_report }
-  })
-}
-
-test "each rules file stands alone, and one that's given twice is reported twice" with scenarios {
-  with_tool(() => {
-    floor = "x >= 0 deg\n# no newline after this"
-    expect checked([floor, "x <= 14 deg", floor], past_its_limit)
-      == CommandResult { exit_code: 4, stdout: floor_report + limit_report + floor_report }
-  })
-}
-
-test "the help says that --rules can be repeated" with scenarios {
-  with_tool(() => {
-    expect output("check --help")
-      .lines()
-      .any(line => line.contains("--rules FILE") and line.contains("can be repeated"))
-  })
-}
-
-test "the first rules file that's wrong is the one reported" with scenarios {
-  (files, message) = each(
-    ("missing.txt floor.txt", "\"missing.txt\": no such file or folder"),
-    ("floor.txt empty.txt floor.txt", "empty.txt has no rules"),
-    ("empty.txt missing.txt bad.txt", "empty.txt has no rules"),
-    (
-      "floor.txt bad.txt missing.txt floor.txt",
-      "bad.txt, line 2: expected 'CHANNEL OP VALUE [UNIT]', and at most one more after 'while'",
-    ),
-  )
-  with_tool(() => {
-    write_file("floor.txt", "x >= 0 deg\n")
-    write_file("empty.txt", "# none\n")
-    write_file("bad.txt", "# Limits\nx <\n")
-    options = files.words().map(file => " --rules {file}").join("")
-    expect usage_error("check arm.log{options}") == "armlog: {message}\n"
-  })
-}
-
-type RulesFiles = List<[RuleSketch; 2]> where 1 <= it.size <= 3
-
-test "checking several rules files prints what each would alone, and is ok only if each is" (
-  given: Sketch,
-  drawn: RulesFiles,
-  order: [Pick; 3],
-  ends: [Pick; 2],
-) with scenarios {
-  sketch = steadied(given)
-  times = ends.map(choice => time_near(sketch.model(), choice, :same_time)).sorted()
-  bounds = "--from {stamp(times[0])} --to {stamp(times[1])}"
-  files = drawn.map(file => rules_text(file.map(rule => rule.rule(sketch))))
-  chosen = order.map(choice => pick(files, choice))
-  with_tool(() => {
-    alone = chosen.map(file => checked([file], sketch.text(), bounds))
-    together = checked(chosen, sketch.text(), bounds)
-    expect together.stdout == alone.map(result => result.stdout).join("")
-
-    codes = alone.map(result => result.exit_code)
-    expect together.exit_code == if codes.has(4) { 4 } else if codes.has(5) { 5 } else { 0 }
-  })
-}
-
 test "a second --from, --to or --every is refused, even with the same value" with scenarios {
   at = ["00", "02", "06", "08"].map(second => "2027-01-07T10:00:{second}Z")
   check = "check arm.log --rules limits.txt"
@@ -511,102 +391,6 @@ test "an option that's given two values uses both, or else is refused by name" w
   })
 }
 
-const x_limit = "x <= 14 deg\n"
-
-// Each record starts with its second, and semicolons divide them.
-fn log_of_x(records: Str) -> Text {
-  lines = records.split(';').map(record => "2027-01-07T10:00:{record.trim()}\n")
-  "dictionary arm\n  channel x unit=deg\n{lines.join("")}"
-}
-
-test "a check warns of a last value that shares its time with an end" with scenarios {
-  end = each("end", "refresh -")
-  with_tool(() => {
-    expect checked([x_limit], log_of_x("00Z refresh arm x=1; 05Z change x=19; 05Z {end}"))
-      == CommandResult {
-        stdout: "rule x <= 14 deg\ntotal ok 4.999999 broken 0.000000 unsure 0.000000\n",
-        stderr: warning_model.never_judged_at("2027-01-07T10:00:05.000Z"),
-      }
-  })
-}
-
-test "an end hides any current value of its own time, and only the first gets a warning"
-    with scenarios {
-  records = each(
-    "05Z refresh arm x=19; 05Z end",
-    "05Z change x=19; 05Z loss; 05Z end",
-    "05Z change x=19; 05Z switch arm; 05Z end; 05Z end",
-    "05Z change x=19; 05Z end; 05Z refresh arm x=1",
-    "03Z end; 05Z refresh arm x=19; 05Z end; 07Z refresh arm x=19; 07Z end",
-  )
-  with_tool(() => {
-    expect checked([x_limit], log_of_x("00Z refresh arm x=1; {records}")).stderr
-      == warning_model.never_judged_at("2027-01-07T10:00:05.000Z")
-  })
-}
-
-test "other records that share a time get no warning" with scenarios {
-  records = each(
-    "05Z change x=19; 05Z change x=1",
-    "05Z change x=19; 05Z loss",
-    "05Z change x=19; 05Z switch arm",
-    "05Z change x=19; 05Z refresh arm",
-    "05Z change x=19; 05.000001Z end",
-    "05Z loss; 05Z end",
-    "05Z switch arm; 05Z end",
-    "05Z refresh arm x=?; 05Z end",
-    "05Z refresh arm x=19@2027-01-07T10:00:05Z; 05Z end",
-    "05Z end; 05Z refresh arm x=19",
-  )
-  with_tool(() => {
-    expect checked([x_limit], log_of_x("00Z refresh arm x=1; {records}")).stderr == ""
-  })
-}
-
-test "a value that's never judged gets no warning outside the bounds that were given"
-    with scenarios {
-  records = "00Z refresh arm x=1; 05Z change x=19; 05Z end; 07Z refresh arm x=19; 07Z end; 09Z end"
-  (option, bound, second) = each(
-    ("--from", "05", "05"),
-    ("--from", "05.000001", "07"),
-    ("--from", "07.000001", ""),
-    ("--to", "05", "05"),
-    ("--to", "04.999999", ""),
-  )
-  with_tool(() => {
-    expect checked([x_limit], log_of_x(records), "{option} 2027-01-07T10:00:{bound}Z").stderr
-      == if second == "" {
-        ""
-      } else {
-        warning_model.never_judged_at("2027-01-07T10:00:{second}.000Z")
-      }
-  })
-}
-
-test "a check warns of just the first value that an end hides, with or without bounds" (
-  given: Sketch,
-  ends: [Pick; 2],
-) with scenarios {
-  sketch = crowded(given)
-  model = sketch.model()
-  times = ends.map(choice => time_near(model, choice, :same_time)).sorted()
-  with_tool(() => {
-    for (options, from, to) in [
-      ("", first_micro, last_micro),
-      ("--from {stamp(times[0])}", times[0], last_micro),
-      ("--to {stamp(times[1])}", first_micro, times[1]),
-    ] {
-      result = checked(["a < 1"], sketch.text(), options)
-      if result.stderr == "armlog: the interval has no instant to check\n" { continue }
-
-      expect result.exit_code is 0 | 4 | 5
-      warnings = result.stderr.lines().filter(line => line.contains("never judged"))
-      expect warnings.map(line => "{line}\n").join("")
-        == warning_model.never_judged(model, from, to)
-    }
-  })
-}
-
 test "a log may start with two byte-order marks, and have another on a later line" with scenarios {
   log = [
     "\u{feff}\u{feff}dictionary arm\r\n",
@@ -636,15 +420,6 @@ test "a file that holds only a byte-order mark is an empty log" with scenarios {
       2027-01-07T10:00:00.000Z,,,,unknown,,,
 
       """
-  })
-}
-
-test "a byte-order mark on a later line of the rules is refused, before the log is read"
-    with scenarios {
-  with_tool(() => {
-    result = checked(["x <= 14 deg\n\u{feff}x >= 0 deg\n"], "nonsense\n")
-    expect result.exit_code == 2 and result.stdout == ""
-    expect result.stderr.starts_with("armlog: limits1.txt, line 2: ")
   })
 }
 

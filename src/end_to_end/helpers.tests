@@ -36,6 +36,14 @@ pub fn checked(files: [Text], log: [u8] = maneuver, options: Str = "") -> Comman
   run_command("{command} {options}".trim(), input: log)
 }
 
+pub const x_limit = "x <= 14 deg\n"
+
+// A log of one channel, x. Each record starts with its second, and semicolons divide them.
+pub fn log_of_x(records: Str) -> Text {
+  lines = records.split(';').map(record => "2027-01-07T10:00:{record.trim()}\n")
+  "dictionary arm\n  channel x unit=deg\n{lines.join("")}"
+}
+
 pub fn rules_text(limits: [check_model.Rule]) -> Text {
   limits.map(rule => rule.words()).join("\n")
 }
