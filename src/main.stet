@@ -3,14 +3,15 @@ import cli
 import io
 import system
 import ./check
+import ./csv_table
 import ./cut
 import ./expand { Expansion }
 import ./pack
 import ./reader
 import ./records
-import ./report
 import ./rules { Rule }
 import ./schedule { Bounds, Schedule, Step }
+import ./text_table
 import ./times { Time }
 import ./verdicts { Verdict }
 import ./warnings
@@ -110,9 +111,9 @@ fn print_table(log: records.Log, options: TableOptions, add: fn([u8]) fails io.E
   for warning in warnings.for_table(log, options.schedule(), options.channels) { warn(warning) }
 
   if not options.csv.is_empty() {
-    report.write_csv(log, options.schedule(), options.channels, add)
+    csv_table.write(log, options.schedule(), options.channels, add)
   } else {
-    report.write_text(log, options.schedule(), options.channels, add)
+    text_table.write(log, options.schedule(), options.channels, add)
   }
 }
 
