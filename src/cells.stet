@@ -53,20 +53,20 @@ fn Cell.of(channel: Channel, value: Value) -> Cell {
 
 // The position of each wanted channel in one dictionary, or none for a channel that it lacks.
 // `dictionary` has the same type as a snapshot's, which keeps comparing the two quick at any size.
-type Places { dictionary: Frozen<Dictionary>?, positions: List<Int?> }
+type Positions { dictionary: Frozen<Dictionary>?, by_column: List<Int?> }
 
-spec fn Places.are_of(self, wanted: [Text]) -> Bool {
-  @positions.size == wanted.size and every i, name in wanted {
-    @positions[i] == channels_in(@dictionary).find_where(channel => channel.name == name)
+spec fn Positions.are_of(self, wanted: [Text]) -> Bool {
+  @by_column.size == wanted.size and every i, name in wanted {
+    @by_column[i] == channels_in(@dictionary).find_where(channel => channel.name == name)
   }
 }
 
-fn Places.new(dictionary: Frozen<Dictionary>?, wanted: [Text]) -> Places {
+fn Positions.new(dictionary: Frozen<Dictionary>?, wanted: [Text]) -> Positions {
   claim result.dictionary == dictionary and result.are_of(wanted)
 
   channels = channels_in(dictionary)
-  positions = wanted.map(name => channels.find_where(channel => channel.name == name))
-  Places { dictionary, positions }
+  by_column = wanted.map(name => channels.find_where(channel => channel.name == name))
+  Positions { dictionary, by_column }
 }
 
 fn channels_in(dictionary: Frozen<Dictionary>?) -> [Channel] {
@@ -76,9 +76,9 @@ fn channels_in(dictionary: Frozen<Dictionary>?) -> [Channel] {
 // The channels that a table shows. Each dictionary is searched for them once, and not at every row.
 pub type Columns {
   pub readonly wanted: [Text],
-  places: Map<Text, Places> = Map(),  // by the dictionary's name
+  positions: Map<Text, Positions> = Map(),  // by the dictionary's name
 }
-  claim every _, known in @places { known.are_of(@wanted) }
+  claim every _, known in @positions { known.are_of(@wanted) }
 
 pub fn Columns.new(wanted: [Text]) -> Columns { Columns { wanted } }
 
@@ -93,13 +93,14 @@ pub fn Columns.cells(edit self, snapshot: Snapshot) -> List<Cell> {
     return found
   }
 
-  places = @places.get_or_insert_by(dictionary?.name else "", () => Places.new(dictionary, @wanted))
-  if places.dictionary != dictionary { panic("a dictionary's name is unique in a log") }
+  positions =
+    @positions.get_or_insert_by(dictionary?.name else "", () => Positions.new(dictionary, @wanted))
+  if positions.dictionary != dictionary { panic("a dictionary's name is unique in a log") }
 
   for column, name in @wanted {
     invariant found.size == column and every i, cell in found { cell.is_for(snapshot, @wanted[i]) }
 
-    position = places.positions[column]
+    position = positions.by_column[column]
     found.push(
       if position is some(i) { Cell.of(channels[i], snapshot.values[i]) } else { Cell { name } }
     )

@@ -4,8 +4,9 @@ import ./exact { Number, shifts_add_up, spells }
 pub data Dictionary { name: Text, channels: List<Channel> }
 pub data Channel { name: Text, meaning: Meaning }
 
-// `place` is its position in the channel's definition, and only decides how that's written again.
-pub data State { raw: Int, name: Text, place: Size }
+// `given_order` counts the states before it in the channel's definition, and only decides how
+// that's written again.
+pub data State { raw: Int, name: Text, given_order: Size }
 
 // They're in order of their raw numbers, so that one can be found by binary search.
 pub type States = List<State> where it.map(state => state.raw).is_sorted()

@@ -16,8 +16,8 @@ test "a state is shown by its name, and a number that has none is never guessed"
   brake = Channel {
     name: "brake",
     meaning: :states([
-      State { raw: 0, name: "off", place: 0 },
-      State { raw: 5, name: "on", place: 1 },
+      State { raw: 0, name: "off", given_order: 0 },
+      State { raw: 5, name: "on", given_order: 1 },
     ]),
   }
 

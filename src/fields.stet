@@ -116,7 +116,7 @@ pub fn read_channel(name: Str, settings: [Str]) -> Channel {
         raw = key.to_int()
           else fail problem("'{key}' isn't scale, offset, unit or a state's number")
         if states.has(raw) { fail problem("state {raw} is given twice") }
-        states[raw] = State { raw, name: read_name(value), place: states.size }
+        states[raw] = State { raw, name: read_name(value), given_order: states.size }
       }
     }
   }

@@ -74,8 +74,10 @@ fn settings(channel: Channel) -> Text {
       if not unit.is_empty() { text.add(" unit={unit}") }
       text
     }
-    :states(states) =>
-      states.sorted_by(state => state.place).map(state => " {state.raw}={state.name}").join("")
+    :states(states) => states
+      .sorted_by(state => state.given_order)
+      .map(state => " {state.raw}={state.name}")
+      .join("")
   }
 }
 
