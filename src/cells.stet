@@ -1,6 +1,7 @@
 // Chooses the cells of a table's row, in the units and state names of its snapshot's dictionary.
 // text_table.stet and csv_table.stet write them out.
 import ./dictionaries { Channel, Dictionary }
+import ./per_dictionary { PerDictionary }
 import ./records { Snapshot, Value }
 
 // One channel of a snapshot. `shown` is its scaled value or state name, whether current or stale.
@@ -52,21 +53,19 @@ fn Cell.of(channel: Channel, value: Value) -> Cell {
 }
 
 // The position of each wanted channel in one dictionary, or none for a channel that it lacks.
-// `dictionary` has the same type as a snapshot's, which keeps comparing the two quick at any size.
-type Positions { dictionary: Frozen<Dictionary>?, by_column: List<Int?> }
+type Positions = List<Int?>
 
-spec fn Positions.are_of(self, wanted: [Text]) -> Bool {
-  @by_column.size == wanted.size and every i, name in wanted {
-    @by_column[i] == channels_in(@dictionary).find_where(channel => channel.name == name)
+spec fn are_positions_of(found: [Int?], wanted: [Text], dictionary: Frozen<Dictionary>?) -> Bool {
+  found.size == wanted.size and every i, name in wanted {
+    found[i] == channels_in(dictionary).find_where(channel => channel.name == name)
   }
 }
 
-fn Positions.new(dictionary: Frozen<Dictionary>?, wanted: [Text]) -> Positions {
-  claim result.dictionary == dictionary and result.are_of(wanted)
+fn positions_of(wanted: [Text], dictionary: Frozen<Dictionary>?) -> Positions {
+  claim are_positions_of(result, wanted, dictionary)
 
   channels = channels_in(dictionary)
-  by_column = wanted.map(name => channels.find_where(channel => channel.name == name))
-  Positions { dictionary, by_column }
+  wanted.map(name => channels.find_where(channel => channel.name == name))
 }
 
 fn channels_in(dictionary: Frozen<Dictionary>?) -> [Channel] {
@@ -76,9 +75,11 @@ fn channels_in(dictionary: Frozen<Dictionary>?) -> [Channel] {
 // The channels that a table shows. Each dictionary is searched for them once, and not at every row.
 pub type Columns {
   pub readonly wanted: [Text],
-  positions: Map<Text, Positions> = Map(),  // by the dictionary's name
+  positions: PerDictionary<Positions> = PerDictionary.new(),
 }
-  claim every _, known in @positions { known.are_of(@wanted) }
+  claim every _, known in @positions.entries {
+    are_positions_of(known.value, @wanted, known.dictionary)
+  }
 
 pub fn Columns.new(wanted: [Text]) -> Columns { Columns { wanted } }
 
@@ -93,14 +94,11 @@ pub fn Columns.cells(edit self, snapshot: Snapshot) -> List<Cell> {
     return found
   }
 
-  positions =
-    @positions.get_or_insert_by(dictionary?.name else "", () => Positions.new(dictionary, @wanted))
-  if positions.dictionary != dictionary { panic("a dictionary's name is unique in a log") }
-
+  positions = @positions.get_or_make(dictionary, () => positions_of(@wanted, dictionary))
   for column, name in @wanted {
     invariant found.size == column and every i, cell in found { cell.is_for(snapshot, @wanted[i]) }
 
-    position = positions.by_column[column]
+    position = positions[column]
     found.push(
       if position is some(i) { Cell.of(channels[i], snapshot.values[i]) } else { Cell { name } }
     )

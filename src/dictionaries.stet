@@ -1,6 +1,10 @@
 // Channel dictionaries, which say what the raw numbers in a log mean.
 import ./exact { Number, shifts_add_up, spells }
 
+// Tables, checks and packing compare the dictionary in force with another at nearly every record.
+// That's quick at any size, but only while this type holds no Map, however deep, and both sides are
+// a `Frozen<Dictionary>?`. Otherwise it slows with every channel. So an index of them belongs
+// outside, as in reader.stet's Definition or in a PerDictionary.
 pub data Dictionary { name: Text, channels: List<Channel> }
 pub data Channel { name: Text, meaning: Meaning }
 

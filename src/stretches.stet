@@ -1,6 +1,7 @@
 // Divides an interval into stretches that each have one verdict on a rule.
 part proofs/stretches
 
+import ./per_dictionary { PerDictionary }
 import ./readings { Reading, is_worse, readings_are_ordered }
 import ./records { Log, Record, snapshot_at }
 import ./replay { Replay }
@@ -81,9 +82,12 @@ pub fn find(log: Log, rule: Rule, from: Time, to: Time) -> List<Stretch> {
   }
 
   var stretches = List<Stretch>(), replay = Replay.new(log, from)
-  var judges = Map<Text, Judge>()  // by the dictionary's name, which is unique in a log
+  var judges = PerDictionary<Judge>.new()
   loop {
-    invariant every _, known in judges { known.rule == rule }
+    invariant every _, known in judges.entries {
+      known.value.rule == rule and known.value.dictionary == known.dictionary
+    }
+
     invariant every stretch in stretches { stretch.has_its_verdict(log.records, rule) }
     invariant every stretch in stretches { stretch.has_its_worst(log.records, rule) }
     invariant if stretches.last() is some(open) {
@@ -93,7 +97,7 @@ pub fn find(log: Log, rule: Rule, from: Time, to: Time) -> List<Stretch> {
     }
 
     dictionary = replay.snapshot.dictionary
-    judge = judges.get_or_insert_by(dictionary?.name else "", () => Judge.new(rule, dictionary))
+    judge = judges.get_or_make(dictionary, () => Judge.new(rule, dictionary))
     piece = next_piece(edit replay, judge, to)
     is_last = piece.last == to
     prove if stretches.last() is some(open) and open.verdict == piece.verdict {
@@ -109,7 +113,7 @@ pub fn find(log: Log, rule: Rule, from: Time, to: Time) -> List<Stretch> {
 
 // Plays on until the verdict or the dictionary changes, and returns the stretch before that.
 fn next_piece(edit replay: Replay, judge: Judge, to: Time) -> Stretch {
-  proved require replay.time <= to
+  proved require replay.time <= to and replay.snapshot.dictionary == judge.dictionary
   claim replay.records == old replay.records
   claim result.first == old replay.time and result.last <= to
   claim result.last == to or Int(replay.time) == Int(result.last) + 1

@@ -185,7 +185,7 @@ pub fn Judge.new(rule: Rule, dictionary: Frozen<Dictionary>?) -> Judge {
 }
 
 pub fn Judge.verdict(self, snapshot: Snapshot) -> Verdict {
-  require snapshot.dictionary == @dictionary
+  proved require snapshot.dictionary == @dictionary
   claim result == verdict_in(@rule, snapshot)
 
   applies: Bool? = if @rule.condition is none { true } else { decide(@condition, snapshot) }
@@ -198,7 +198,7 @@ pub fn Judge.verdict(self, snapshot: Snapshot) -> Verdict {
 
 // Returns the current value of the limit's channel, which any snapshot that breaks the rule has.
 pub fn Judge.reading(self, snapshot: Snapshot) -> Reading {
-  require snapshot.dictionary == @dictionary
+  proved require snapshot.dictionary == @dictionary
   claim reading_in(@rule.limit, snapshot) == result
 
   fitted = @limit else panic("a broken limit fits")
