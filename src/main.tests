@@ -32,6 +32,35 @@ test "--from can't be even a microsecond later than --to" with scenarios {
   })
 }
 
+test "any other mistake in a command line is reported before the order of --from and --to"
+    with scenarios {
+  (command, message) = each(
+    ("table arm.log --at 2027-01-07T10:00:00Z", "--at can't be used with --every, --from or --to"),
+    ("check arm.log", "--rules is needed"),
+    ("cut", "too few arguments for LOG: expected 1"),
+  )
+  with_tool(() => {
+    expect usage_error("{command} --from 2027-01-07T10:00:01Z --to 2027-01-07T10:00:00Z")
+      == "armlog: {message} (see --help)\n"
+  })
+}
+
+test "the help describes --from and --to for each command that has them" with scenarios {
+  open = ["start here, and not at the first record", "stop here, and not at the last record"]
+  (command, texts) = each(
+    ("table", open),
+    ("check", open),
+    (
+      "cut",
+      ["the first time in the interval (required)", "the last time in the interval (required)"],
+    ),
+  )
+  with_tool(() => {
+    lines = output("{command} --help").lines().map(line => line.words().list().join(" "))
+    expect lines.has("--from TIME {texts[0]}") and lines.has("--to TIME {texts[1]}")
+  })
+}
+
 test "a second --from, --to or --every is refused, even with the same value" with scenarios {
   at = ["00", "02", "06", "08"].map(second => "2027-01-07T10:00:{second}Z")
   check = "check arm.log --rules limits.txt"
