@@ -1,18 +1,18 @@
 // Reports when a log broke each rule, and when it can't tell.
 import decimal
+import ./intervals { Bounds, Interval }
 import ./records { Log, Record }
 import ./replay { Replay }
 import ./rules { Rule }
-import ./schedule { Bounds }
 import ./stretches { Stretch, verdict_at }
 import ./times { Time }
 import ./verdicts { Verdict }
 
-// Returns the first and last instants to check, or none if there aren't any.
-pub fn interval(log: Log, bounds: Bounds) -> (Time, Time)? {
+// Fills in the bounds that were left out. Returns none if that leaves no instant to check.
+pub fn interval_for(log: Log, bounds: Bounds) -> Interval? {
   from = try (bounds.from else log.records.first()?.time)
   to = try (bounds.to else default_last_instant(log))
-  if from <= to { (from, to) } else { none }
+  if from <= to { Interval { from, to } } else { none }
 }
 
 // Nothing is known at the time of an end, so every rule would be unsure then.
@@ -21,35 +21,34 @@ fn default_last_instant(log: Log) -> Time? {
   if Replay.new(log, time).snapshot.dictionary is none { time.plus(-1us) } else { time }
 }
 
-spec fn is_ever(verdict: Verdict, records: [Record], rules: [Rule], from: Time, to: Time) -> Bool {
+spec fn is_ever(verdict: Verdict, records: [Record], rules: [Rule], interval: Interval) -> Bool {
   any rule in rules {
     any time: Time {
-      from <= time <= to and verdict_at(records, rule, time) == verdict
+      interval.from <= time <= interval.to and verdict_at(records, rule, time) == verdict
     }
   }
 }
 
-spec fn overall_verdict(records: [Record], rules: [Rule], from: Time, to: Time) -> Verdict {
-  if is_ever(:broken, records, rules, from, to) { return :broken }
-  if is_ever(:unsure, records, rules, from, to) { :unsure } else { :ok }
+spec fn overall_verdict(records: [Record], rules: [Rule], interval: Interval) -> Verdict {
+  if is_ever(:broken, records, rules, interval) { return :broken }
+  if is_ever(:unsure, records, rules, interval) { :unsure } else { :ok }
 }
 
 // Returns :broken if any rule ever is, or else :unsure if any is.
 pub fn write_report<E>(
   log: Log,
   rules: [Rule],
-  from: Time,
-  to: Time,
+  interval: Interval,
   add: fn([u8]) fails E,
 ) -> Verdict {
-  claim if succeeds { result == overall_verdict(log.records, rules, from, to) }
+  claim if succeeds { result == overall_verdict(log.records, rules, interval) }
 
   var overall = Verdict.ok
   for at, rule in rules {
-    invariant overall == overall_verdict(log.records, rules[..at], from, to)
+    invariant overall == overall_verdict(log.records, rules[..at], interval)
 
-    found = stretches.find(log, rule, from, to)
-    write_rule(rule, found, to, add)
+    found = stretches.find(log, rule, interval.from, interval.to)
+    write_rule(rule, found, interval.to, add)
     if found.any(stretch => stretch.verdict is :broken) {
       overall = :broken
     } else if overall is :ok and found.any(stretch => stretch.verdict is :unsure) {

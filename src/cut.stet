@@ -1,23 +1,24 @@
 // Cuts an interval out of a log.
+import ./intervals { Interval }
 import ./records { Log, Record, Snapshot, is_in_order, snapshot_at }
 import ./replay { Replay, same_records_are_due }
 import ./times { Time }
 
-// Both `from` and `to` are inside the interval.
-pub fn cut(log: Log, from: Time, to: Time) -> List<Record> {
-  require from <= to
-
+pub fn cut(log: Log, interval: Interval) -> List<Record> {
   claim is_in_order(result)
-  claim result.size > 0 and result[0].time == from and result[0].event is :refresh(_)
+  claim result.size > 0 and result[0].time == interval.from and result[0].event is :refresh(_)
   claim every time: Time {
-    if from <= time <= to { snapshot_at(result, time) == snapshot_at(log.records, time) }
+    if interval.from <= time <= interval.to {
+      snapshot_at(result, time) == snapshot_at(log.records, time)
+    }
   }
 
   // The cut can't tell of a later loss, so it must not go on showing its last values.
   claim every time: Time {
-    if time < from or time > to { snapshot_at(result, time) == Snapshot {} }
+    if time < interval.from or time > interval.to { snapshot_at(result, time) == Snapshot {} }
   }
 
+  (from, to) = (interval.from, interval.to)
   start = Replay.new(log, from)
   var kept: List<Record> = [Record { time: from, event: :refresh(start.snapshot) }]
   var next = start.played

@@ -6,11 +6,12 @@ import ./check
 import ./csv_table
 import ./cut
 import ./expand { Expansion }
+import ./intervals { Bounds, Interval }
 import ./pack
 import ./reader
 import ./records
 import ./rules { Rule }
-import ./schedule { Bounds, Schedule, Step }
+import ./schedule { Schedule, Step }
 import ./text_table
 import ./times { Time }
 import ./verdicts { Verdict }
@@ -22,7 +23,7 @@ type Command =
   | table(log: cli.FileOrDash, TableOptions)  // print snapshots, by default at each record's time
   | expand(log: cli.FileOrDash)  // print the log as a full refresh for each record's time
   | pack(log: cli.FileOrDash)  // print the log with only what changes
-  | cut(log: cli.FileOrDash, Interval)  // print an interval as a log of its own
+  | cut(log: cli.FileOrDash, CutOptions)  // print an interval as a log of its own
   | check(log: cli.FileOrDash, CheckOptions)  // report when rules were broken, or can't be judged
 
 Command is cli.Cli
@@ -31,48 +32,56 @@ Command is cli.Cli
 type RepeatableFlag = List<Bool>
 
 data TableOptions {
-  at: List<Time>,        // show this time
-  step: Step?,           // show regular times, such as every 500ms
-  from: Time?,           // start here, and not at the first record
-  to: Time?,             // stop here, and not at the last record
+  at: List<Time>,  // show this time
+  step: Step?,     // show regular times, such as every 500ms
+  bounds: Bounds,
   channels: List<Text>,  // show only this channel
   csv: RepeatableFlag,   // print CSV, with a row for each channel at each time
 }
-  where at.is_empty() or (step is none and from is none and to is none),
-    "--at can't be used with --every, --from or --to",
-    from is not some(first) or first <= (to else first), "--from is later than --to"
+  where at.is_empty() or (step is none and bounds == Bounds {}),
+    "--at can't be used with --every, --from or --to"
 
 TableOptions is cli.Cli {
-  at as "--at TIME",
-  step as "--every DURATION",
-  from as "--from TIME",
-  to as "--to TIME",
-  channels as "--channel NAME"
+  at as "--at TIME", step as "--every DURATION", channels as "--channel NAME"
 }
 
 fn TableOptions.schedule(self) -> Schedule {
   if not @at.is_empty() { return :at(@at) }
-  bounds = Bounds { from: @from, to: @to }
-  if @step is some(step) { :regular(step, bounds) } else { :each_record(bounds) }
+  if @step is some(step) { :regular(step, @bounds) } else { :each_record(@bounds) }
 }
 
-data Interval {
+// These aren't Bounds, since a cut needs both.
+data CutOptions {
   from: Time,  // the first time in the interval
   to: Time,    // the last time in the interval
-} where from <= to, "--from is later than --to"
+}
 
-Interval is cli.Cli { from as "--from TIME", to as "--to TIME" }
+CutOptions is cli.Cli { from as "--from TIME", to as "--to TIME" }
 
 type Files = List<cli.File> where it.size > 0
 
 data CheckOptions {
   rules: Files,  // the rules, one on each line
-  from: Time?,   // start here, and not at the first record
-  to: Time?,     // stop here, and not at the last record
-} where from is not some(first) or first <= (to else first), "--from is later than --to"
+  bounds: Bounds,
+}
 
-CheckOptions is cli.Cli {
-  rules as "--rules FILE", from as "--from TIME", to as "--to TIME"
+CheckOptions is cli.Cli { rules as "--rules FILE" }
+
+fn Command.bounds(self) -> Bounds {
+  match self {
+    :table(_, options) => options.bounds
+    :cut(_, options) => Bounds { from: options.from, to: options.to }
+    :check(_, options) => options.bounds
+    :expand(_) | :pack(_) => Bounds {}
+  }
+}
+
+fn read_command() -> Command {
+  command = cli.read<Command>("armlog", reject_repeats: true)
+
+  // A `where` on Bounds would miss a cut, and would be reported ahead of the one on TableOptions.
+  if command.bounds().are_backward() { fail cli.invalid("armlog", "--from is later than --to") }
+  command
 }
 
 data Failure { exit_code: u8, message: Text }
@@ -123,9 +132,10 @@ fn print_expanded(log: records.Log, add: fn([u8]) fails io.Error) {
   add(output.finish())
 }
 
-fn print_cut(log: records.Log, interval: Interval, add: fn([u8]) fails io.Error) {
+fn print_cut(log: records.Log, options: CutOptions, add: fn([u8]) fails io.Error) {
+  interval = Interval { from: options.from, to: options.to }
   if warnings.for_cut(log, interval.to) is some(warning) { warn(warning) }
-  writer.write_all(cut.cut(log, interval.from, interval.to), add)
+  writer.write_all(cut.cut(log, interval), add)
 }
 
 table exit_code_for(overall: Verdict) -> u8 {
@@ -141,12 +151,11 @@ fn print_check(
 ) -> Verdict {
   limits = options.rules.flat_map(load_rules)
   log = load(file)
-  bounds = Bounds { from: options.from, to: options.to }
-  (from, to) = check.interval(log, bounds)
+  interval = check.interval_for(log, options.bounds)
     else fail Failure { exit_code: 2, message: "the interval has no instant to check" }
 
-  for warning in warnings.for_check(log, limits, bounds, to) { warn(warning) }
-  check.write_report(log, limits, from, to, add)
+  for warning in warnings.for_check(log, limits, options.bounds, interval.to) { warn(warning) }
+  check.write_report(log, limits, interval, add)
 }
 
 // Returns the exit code, unless output is lost.
@@ -155,7 +164,7 @@ fn run(command: Command, add: fn([u8]) fails io.Error) -> u8 {
     :table(file, options) => print_table(load(file), options, add)
     :expand(file) => print_expanded(load(file), add)
     :pack(file) => writer.write_all(pack.pack(load(file)), add)
-    :cut(file, interval) => print_cut(load(file), interval, add)
+    :cut(file, options) => print_cut(load(file), options, add)
     :check(file, options) => return exit_code_for(print_check(file, options, add))
   }
 
@@ -167,7 +176,7 @@ fn report_error(exit_code: u8, message: Str) -> u8 {
 }
 
 fn main() -> u8 {
-  command = cli.read<Command>("armlog", reject_repeats: true) catch e { return cli.report(e) }
+  command = read_command() catch e { return cli.report(e) }
   var exit_code: u8 = 0
   io.with_stdout(add => { exit_code = run(command, add) }) catch e {
     return match e {

@@ -1,12 +1,10 @@
 // Chooses the times of a table's rows, and gives the snapshot at each.
+import ./intervals { Bounds }
 import ./records { Log, Record, Snapshot, snapshot_at }
 import ./replay { Replay }
 import ./times { Time }
 
 pub type Step = Duration where it > 0s, "has to be at least 1us"
-
-// Both bounds are included. One that's left out is the time of the log's first or last record.
-pub data Bounds { from: Time? = none, to: Time? = none }
 
 pub type Schedule = at(List<Time>) | regular(Step, Bounds) | each_record(Bounds)
 
@@ -114,8 +112,6 @@ pub fn Schedule.latest_requested(self) -> Time? {
     :each_record(_) => none
   }
 }
-
-pub fn Bounds.contains(self, time: Time) -> Bool { (@from else time) <= time <= (@to else time) }
 
 proof fn multiples_are_apart(low: Int, high: Int, step: Int) {
   require 0 <= low < high, step > 0, low % step == 0, high % step == 0

@@ -1,9 +1,10 @@
 // Finds what could mislead the reader of a table, a cut or a check. A warning never changes the
 // output.
 import ./dictionaries { Dictionary }
+import ./intervals { Bounds }
 import ./records { Event, Log, Record }
 import ./rules { Rule }
-import ./schedule { Bounds, Schedule }
+import ./schedule { Schedule }
 import ./times { Time }
 import ./verdicts
 
