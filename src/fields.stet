@@ -9,6 +9,11 @@ pub data Problem { message: Text }
 
 pub fn problem(message: Str) -> Problem { Problem { message } }
 
+// A Problem and the number of its line. This is how reading a log or a rules file fails.
+pub data BadLine { line: Int, message: Text }
+
+pub fn Problem.at(self, line: Int) -> BadLine { BadLine { line, message: @message } }
+
 // A blank line or a comment has no words.
 pub fn read_words(line: [u8]) -> List<Str> {
   text = line.utf8() else fail problem("the line isn't UTF-8")

@@ -6,6 +6,7 @@ import ./check
 import ./csv_table
 import ./cut
 import ./expand { Expansion }
+import ./fields { BadLine }
 import ./intervals { Bounds, Interval }
 import ./pack
 import ./reader
@@ -84,33 +85,37 @@ fn read_command() -> Command {
   command
 }
 
-data Failure { exit_code: u8, message: Text }
+// cli.report gives the number of `bad_request` too.
+table ExitCode | number: u8 {
+  ok           | 0
+  damaged_log  | 1
+  bad_request  | 2  // a wrong command line or rules file, or a file that can't be read
+  lost_output  | 3
+  rule_broken  | 4
+  rule_unsure  | 5
+}
 
-// The whole log is read first, so nothing is printed from one that turns out to be damaged.
-fn load(file: cli.FileOrDash) -> records.Log {
-  bytes = io.reader_or_stdin(file.path()).read_all() catch e {
-    fail Failure { exit_code: 2, message: "{e}" }
-  }
+data Failure { exit_code: ExitCode, message: Text }
 
-  reader.read(bytes) catch e {
-    name = if file.file() is none { "standard input" } else { file.text() }
-    fail Failure { exit_code: 1, message: "{name}, line {e.line}: {e.message}" }
+fn bad_request(message: Str) -> Failure { Failure { exit_code: :bad_request, message } }
+
+// Reads the whole file first, so nothing is printed from one that turns out to have a bad line.
+// With no file, it reads standard input.
+fn load<T: Owned>(file: cli.File?, read: fn([u8]) -> T fails BadLine, if_bad: ExitCode) -> T {
+  bytes = io.reader_or_stdin(file?.path()).read_all() catch e { fail bad_request("{e}") }
+  read(bytes) catch e {
+    name = file?.text() else "standard input"
+    fail Failure { exit_code: if_bad, message: "{name}, line {e.line}: {e.message}" }
   }
 }
 
+fn load_log(log: cli.FileOrDash) -> records.Log {
+  load(log.file(), reader.read, if_bad: :damaged_log)
+}
+
 fn load_rules(file: cli.File) -> List<Rule> {
-  bytes = io.reader(file.path()).read_all() catch e {
-    fail Failure { exit_code: 2, message: "{e}" }
-  }
-
-  found = rules.read(bytes) catch e {
-    fail Failure { exit_code: 2, message: "{file.text()}, line {e.line}: {e.message}" }
-  }
-
-  if found.is_empty() {
-    fail Failure { exit_code: 2, message: "{file.text()} has no rules" }
-  }
-
+  found = load(file, rules.read, if_bad: :bad_request)
+  if found.is_empty() { fail bad_request("{file.text()} has no rules") }
   found
 }
 
@@ -138,10 +143,10 @@ fn print_cut(log: records.Log, options: CutOptions, add: fn([u8]) fails io.Error
   writer.write_all(cut.cut(log, interval), add)
 }
 
-table exit_code_for(overall: Verdict) -> u8 {
-  :ok     => 0
-  :broken => 4
-  :unsure => 5
+table exit_code_for(overall: Verdict) -> ExitCode {
+  :ok     => :ok
+  :broken => :rule_broken
+  :unsure => :rule_unsure
 }
 
 fn print_check(
@@ -150,40 +155,40 @@ fn print_check(
   add: fn([u8]) fails io.Error,
 ) -> Verdict {
   limits = options.rules.flat_map(load_rules)
-  log = load(file)
+  log = load_log(file)
   interval = check.interval_for(log, options.bounds)
-    else fail Failure { exit_code: 2, message: "the interval has no instant to check" }
+    else fail bad_request("the interval has no instant to check")
 
   for warning in warnings.for_check(log, limits, options.bounds, interval.to) { warn(warning) }
   check.write_report(log, limits, interval, add)
 }
 
 // Returns the exit code, unless output is lost.
-fn run(command: Command, add: fn([u8]) fails io.Error) -> u8 {
+fn run(command: Command, add: fn([u8]) fails io.Error) -> ExitCode {
   match command {
-    :table(file, options) => print_table(load(file), options, add)
-    :expand(file) => print_expanded(load(file), add)
-    :pack(file) => writer.write_all(pack.pack(load(file)), add)
-    :cut(file, options) => print_cut(load(file), options, add)
+    :table(file, options) => print_table(load_log(file), options, add)
+    :expand(file) => print_expanded(load_log(file), add)
+    :pack(file) => writer.write_all(pack.pack(load_log(file)), add)
+    :cut(file, options) => print_cut(load_log(file), options, add)
     :check(file, options) => return exit_code_for(print_check(file, options, add))
   }
 
-  0
+  :ok
 }
 
-fn report_error(exit_code: u8, message: Str) -> u8 {
-  io.report(exit_code, "armlog: {system.unquoted_line(message)}")
+fn report_error(exit_code: ExitCode, message: Str) -> u8 {
+  io.report(exit_code.number, "armlog: {system.unquoted_line(message)}")
 }
 
 fn main() -> u8 {
   command = read_command() catch e { return cli.report(e) }
-  var exit_code: u8 = 0
+  var exit_code = ExitCode.ok
   io.with_stdout(add => { exit_code = run(command, add) }) catch e {
     return match e {
       Failure(failure) => report_error(failure.exit_code, failure.message)
-      io.Error(reason) => report_error(3, "the output is incomplete: {reason}")
+      io.Error(reason) => report_error(:lost_output, "the output is incomplete: {reason}")
     }
   }
 
-  exit_code
+  exit_code.number
 }

@@ -1,10 +1,8 @@
 // Reads a whole log from its text. README.md describes the format.
 import ./dictionaries { Dictionary }
-import ./fields { Problem, problem }
+import ./fields { BadLine, Problem, problem }
 import ./records { Event, Log, Record, Snapshot, Value }
 import ./times { Time }
-
-pub data Damaged { line: Int, message: Text }
 
 // A dictionary, and the position of each of its channels by name.
 type Definition { dictionary: Frozen<Dictionary>, positions: Map<Text, Size> = Map() }
@@ -48,11 +46,11 @@ pub fn read(bytes: [u8]) -> Log {
   // A definition can't be compared until it's over, so one that differs is reported at its start.
   claim before Reader.add_line(_, _, _) { Reader.add_line never failed }
   claim if succeeds { Reader.add_line never failed }
-  claim if fails Damaged { line, .. } {
+  claim if fails BadLine { line, .. } {
     (lines, tried) = (lines_of(bytes), Reader.add_line.calls.size)
     if Reader.add_line failed Problem { .. } {
       line == tried
-    } else if Reader.add_line failed Damaged { .. } {
+    } else if Reader.add_line failed BadLine { .. } {
       is_latest_definition(lines, tried - 1, line)
     } else if lines[tried..] == [[]] {
       is_latest_definition(lines, tried, line)
@@ -72,7 +70,7 @@ pub fn read(bytes: [u8]) -> Log {
     number += 1
 
     // A line that was cut short could still be read, with 12 in place of 1234.
-    (line, some(after)) = rest.cut('\n') else fail Damaged {
+    (line, some(after)) = rest.cut('\n') else fail BadLine {
       line: number,
       message: "the line has no ending, so it may have been cut short",
     }
@@ -80,7 +78,7 @@ pub fn read(bytes: [u8]) -> Log {
     // Each of the files that were joined may begin with a byte-order mark.
     unmarked = line.strip_prefix("\u{feff}") else line
     reader.add_line(number, unmarked.strip_suffix("\r") else unmarked) catch Problem(e) {
-      fail Damaged { line: number, message: e.message }
+      fail e.at(number)
     }
 
     rest = after
@@ -116,7 +114,7 @@ fn Reader.add_line(edit self, number: Int, line: [u8]) {
   }
 
   // Only a definition that differs is blamed on an earlier line.
-  claim if fails Damaged { line: at, .. } { old @draft is not none and at == old @draft_line }
+  claim if fails BadLine { line: at, .. } { old @draft is not none and at == old @draft_line }
   claim if succeeds and @draft is not none {
     if begins_definition(line) {
       @draft_line == number
@@ -175,7 +173,7 @@ fn Reader.finish_draft(edit self) {
   }
 
   if first.dictionary.first_difference(draft.dictionary) is some(channel) {
-    fail Damaged {
+    fail BadLine {
       line: @draft_line,
       message: "dictionary {name} is already defined, and this definition differs at channel {channel}",
     }

@@ -74,7 +74,7 @@ test "a damaged record is refused, with its line" {
   expect refusal("{t1} switch v1\n{t1} change a=?")
     == "5: '?' isn't a whole number that fits in 64 bits"
   expect refusal("# note\r{t1} loss") == "4: the line has a control character"
-  expect read([0xff, '\n']) fails Damaged { line: 1, message: "the line isn't UTF-8" }
+  expect read([0xff, '\n']) fails BadLine { line: 1, message: "the line isn't UTF-8" }
 }
 
 test "nothing that an editor may show as a line break can hide a loss in a comment" {
@@ -160,5 +160,5 @@ test "a garbled line in a repeat is the one reported" {
 }
 
 test "a last line that may have been cut short is refused" {
-  expect read("{header}{t1} refresh v1 a=12") fails Damaged { line: 4, .. }
+  expect read("{header}{t1} refresh v1 a=12") fails BadLine { line: 4, .. }
 }

@@ -24,8 +24,6 @@ pub data Comparison {
 // The limit applies while the condition is true, or always if there's none.
 pub data Rule { limit: Comparison, condition: Comparison? = none }
 
-pub data Malformed { line: Int, message: Text }
-
 pub Comparison is Shown {
   fn text(self) -> Text {
     words = "{@channel} {@operator.symbol} {@value}"
@@ -46,9 +44,7 @@ pub fn Rule.comparisons(self) -> List<Comparison> {
 pub fn read(bytes: [u8]) -> List<Rule> {
   var rules = List<Rule>()
   for index, line in (bytes.strip_prefix("\u{feff}") else bytes).split('\n').list() {
-    rule = read_line(line.strip_suffix("\r") else line) catch e {
-      fail Malformed { line: index + 1, message: e.message }
-    }
+    rule = read_line(line.strip_suffix("\r") else line) catch e { fail e.at(index + 1) }
 
     if rule is some(found) { rules.push(found) }
   }

@@ -1,3 +1,5 @@
+import ./fields { BadLine }
+
 fn only_rule(text: Str) -> Rule {
   [rule] = read(text) else panic("that's one rule")
   rule
@@ -57,9 +59,9 @@ test "a malformed rule is refused, with its line" {
     "a < 1 while b > 2 while c > 3",
     "# a comment\u{2028}a < 1",
   )
-  expect read("a < 1\n\n# The next is wrong.\n{line}\nnonsense") fails Malformed { line: 4, .. }
+  expect read("a < 1\n\n# The next is wrong.\n{line}\nnonsense") fails BadLine { line: 4, .. }
 }
 
 test "a line that isn't UTF-8 is refused" {
-  expect read(concat(["a < 1\na < 1 ", [u8(0xb0)], "C\n"])) fails Malformed { line: 2, .. }
+  expect read(concat(["a < 1\na < 1 ", [u8(0xb0)], "C\n"])) fails BadLine { line: 2, .. }
 }
