@@ -1,4 +1,5 @@
-// Reads the words within one line of a log or a rules file. README.md describes the formats.
+// Reads one line of a log or a rules file, and the words within it. README.md describes the
+// formats.
 import ./dictionaries { Channel, Meaning, State }
 import ./exact { Number }
 import ./records { Value }
@@ -13,6 +14,12 @@ pub fn problem(message: Str) -> Problem { Problem { message } }
 pub data BadLine { line: Int, message: Text }
 
 pub fn Problem.at(self, line: Int) -> BadLine { BadLine { line, message: @message } }
+
+// Removes one byte-order mark from the start, if there is one.
+pub fn without_mark(bytes: [u8]) -> [u8] { bytes.strip_prefix("\u{feff}") else bytes }
+
+// Removes what a CR LF ending leaves on a line that was cut at its LF.
+pub fn without_return(line: [u8]) -> [u8] { line.strip_suffix("\r") else line }
 
 // A blank line or a comment has no words.
 pub fn read_words(line: [u8]) -> List<Str> {

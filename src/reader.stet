@@ -59,7 +59,10 @@ pub fn read(bytes: [u8]) -> Log {
     }
   }
 
-  var reader = Reader {}, rest = bytes.strip_prefix("\u{feff}") else bytes, number = 0
+  // Each line loses a byte-order mark below, but the text's own has to go first. A file that holds
+  // only a mark is an empty log, and not a line with no ending. And if another file is joined to
+  // that one, the text starts with two.
+  var reader = Reader {}, rest = fields.without_mark(bytes), number = 0
   while not rest.is_empty() {
     invariant number == Reader.add_line.calls.size and Reader.add_line never failed
     invariant 0 <= number < lines_of(bytes).size and lines_of(bytes)[number..] == rest.parts('\n')
@@ -75,9 +78,8 @@ pub fn read(bytes: [u8]) -> Log {
       message: "the line has no ending, so it may have been cut short",
     }
 
-    // Each of the files that were joined may begin with a byte-order mark.
-    unmarked = line.strip_prefix("\u{feff}") else line
-    reader.add_line(number, unmarked.strip_suffix("\r") else unmarked) catch Problem(e) {
+    // A file that was joined on may begin at any line, with a mark of its own.
+    reader.add_line(number, fields.without_return(fields.without_mark(line))) catch Problem(e) {
       fail e.at(number)
     }
 

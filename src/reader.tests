@@ -55,6 +55,15 @@ test "each of the files that were joined may begin with a byte-order mark" {
   expect events("\u{feff}{first}\u{feff}{second}") == events("{first}{second}")
 }
 
+test "a log's text may have one byte-order mark, and each line one more" {
+  mark = "\u{feff}"
+  expect events(mark).is_empty()
+  expect events("{mark}{mark}{t1} loss\n{mark}{t2} end\n") == [:loss, :end]
+  expect read(mark.repeat(3) + "{t1} loss\n") fails BadLine { line: 1, .. }
+  expect read("{t1} loss\n{mark}{mark}{t2} end\n") fails BadLine { line: 2, .. }
+  expect read("{t1} loss\n{mark}") fails BadLine { line: 2, .. }
+}
+
 test "a file that was cut short is refused when another is joined to it" {
   top = each(header, "# pass 2\n{header}", "\u{feff}\n{header}")
   expect refusal("{t1} refresh v1 a=12{top}").starts_with("4: ")

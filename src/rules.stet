@@ -41,10 +41,13 @@ pub fn Rule.comparisons(self) -> List<Comparison> {
   if @condition is some(condition) { [@limit, condition] } else { [@limit] }
 }
 
+// This differs from reading a log in two ways. Several rules files are named one by one, and not
+// joined, so only the first line may have a byte-order mark. And they're written by hand, so the
+// last line needs no ending.
 pub fn read(bytes: [u8]) -> List<Rule> {
   var rules = List<Rule>()
-  for index, line in (bytes.strip_prefix("\u{feff}") else bytes).split('\n').list() {
-    rule = read_line(line.strip_suffix("\r") else line) catch e { fail e.at(index + 1) }
+  for index, line in fields.without_mark(bytes).split('\n').list() {
+    rule = read_line(fields.without_return(line)) catch e { fail e.at(index + 1) }
 
     if rule is some(found) { rules.push(found) }
   }
