@@ -7,11 +7,13 @@ import ./times { Time }
 // A dictionary, and the position of each of its channels by name.
 type Definition { dictionary: Frozen<Dictionary>, positions: Map<Text, Size> = Map() }
 
+// A definition whose channel lines are still being read, and the number of its `dictionary` line.
+type Draft { definition: Definition, line: Int }
+
 type Reader {
   log: Log = Log.new(),
   definitions: Map<Text, Frozen<Definition>> = Map(),
-  draft: Definition? = none,  // the dictionary whose channel lines are being read
-  draft_line: Int = 0,        // the number of its `dictionary` line
+  draft: Draft? = none,
   in_force: Frozen<Definition>? = none,
 }
 
@@ -48,14 +50,16 @@ pub fn read(bytes: [u8]) -> Log {
   claim if succeeds { Reader.add_line never failed }
   claim if fails BadLine { line, .. } {
     (lines, tried) = (lines_of(bytes), Reader.add_line.calls.size)
-    if Reader.add_line failed Problem { .. } {
+    if Reader.finish_draft failed _ {
+      if Reader.add_line failed _ {
+        is_latest_definition(lines, tried - 1, line)
+      } else {
+        lines[tried..] == [[]] and is_latest_definition(lines, tried, line)
+      }
+    } else if Reader.add_line failed _ {
       line == tried
-    } else if Reader.add_line failed BadLine { .. } {
-      is_latest_definition(lines, tried - 1, line)
-    } else if lines[tried..] == [[]] {
-      is_latest_definition(lines, tried, line)
     } else {
-      line == lines.size
+      lines[tried..] != [[]] and line == lines.size
     }
   }
 
@@ -66,8 +70,8 @@ pub fn read(bytes: [u8]) -> Log {
   while not rest.is_empty() {
     invariant number == Reader.add_line.calls.size and Reader.add_line never failed
     invariant 0 <= number < lines_of(bytes).size and lines_of(bytes)[number..] == rest.parts('\n')
-    invariant if reader.draft is not none {
-      is_latest_definition(lines_of(bytes), number, reader.draft_line)
+    invariant if reader.draft is some(draft) {
+      is_latest_definition(lines_of(bytes), number, draft.line)
     }
 
     number += 1
@@ -79,10 +83,7 @@ pub fn read(bytes: [u8]) -> Log {
     }
 
     // A file that was joined on may begin at any line, with a mark of its own.
-    reader.add_line(number, fields.without_return(fields.without_mark(line))) catch Problem(e) {
-      fail e.at(number)
-    }
-
+    reader.add_line(number, fields.without_return(fields.without_mark(line)))
     rest = after
   }
 
@@ -116,67 +117,77 @@ fn Reader.add_line(edit self, number: Int, line: [u8]) {
   }
 
   // Only a definition that differs is blamed on an earlier line.
-  claim if fails BadLine { line: at, .. } { old @draft is not none and at == old @draft_line }
-  claim if succeeds and @draft is not none {
-    if begins_definition(line) {
-      @draft_line == number
+  claim if fails BadLine { line: at, .. } {
+    if Reader.finish_draft failed _ {
+      old @draft is some(open) and at == open.line
     } else {
-      old @draft is not none and @draft_line == old @draft_line
+      at == number
     }
   }
 
-  words = fields.read_words(line)
-  if words.is_empty() { return }
+  claim if succeeds and @draft is some(draft) {
+    if begins_definition(line) {
+      draft.line == number
+    } else {
+      old @draft is some(open) and draft.line == open.line
+    }
+  }
 
-  match words {
-    ["dictionary", name] => {
-      @finish_draft()
-      @begin_dictionary(name)
-      @draft_line = number
+  {
+    words = fields.read_words(line)
+    match words {
+      [] => {}
+      ["dictionary", name] => {
+        @finish_draft()
+        @begin_draft(name, number)
+      }
+      ["dictionary", ..] => fail problem("expected 'dictionary NAME'")
+      ["channel", name, ..] => @add_channel(name, words[2..])
+      ["channel"] => fail problem("expected 'channel NAME'")
+      else => {
+        // The time comes first, so that a garbled channel line isn't taken for a missing one.
+        time = fields.read_time(words[0])
+        @finish_draft()
+        @add_record(time, words[1..])
+      }
     }
-    ["dictionary", ..] => fail problem("expected 'dictionary NAME'")
-    ["channel", name, ..] => @add_channel(name, words[2..])
-    ["channel"] => fail problem("expected 'channel NAME'")
-    else => {
-      // The time comes first, so that a garbled channel line isn't taken for a missing one.
-      time = fields.read_time(words[0])
-      @finish_draft()
-      @add_record(time, words[1..])
-    }
+  } catch Problem(e) {
+    fail e.at(number)
   }
 }
 
-fn Reader.begin_dictionary(edit self, name: Str) {
+fn Reader.begin_draft(edit self, name: Str, line: Int) {
   dictionary = Dictionary { name: fields.read_name(name), channels: [] }
-  @draft = Definition { dictionary: Frozen.of(dictionary) }
+  @draft = Draft { definition: Definition { dictionary: Frozen.of(dictionary) }, line }
 }
 
 fn Reader.add_channel(edit self, name: Str, settings: [Str]) {
   edit draft = @draft else fail problem("a channel has to follow its dictionary's line")
-  if draft.positions.has(name) { fail problem("channel {name} is already defined") }
+  edit definition = draft.definition
+  if definition.positions.has(name) { fail problem("channel {name} is already defined") }
 
   channel = fields.read_channel(name, settings)
-  draft.positions[name] = draft.dictionary.channels.size
-  draft.dictionary.edit_value(dictionary => dictionary.channels.push(channel))
+  definition.positions[name] = definition.dictionary.channels.size
+  definition.dictionary.edit_value(dictionary => dictionary.channels.push(channel))
 }
 
 // A repeat is dropped, so all the records that name a dictionary share its first definition.
 fn Reader.finish_draft(edit self) {
   claim if old @draft is some(given)
-      and (old @definitions).get(given.dictionary.name) is some(kept) {
-    succeeds == (kept.dictionary.first_difference(given.dictionary) is none)
+      and (old @definitions).get(given.definition.dictionary.name) is some(kept) {
+    succeeds == (kept.dictionary.first_difference(given.definition.dictionary) is none)
   }
 
-  draft = @draft.take() else return
-  name = copy draft.dictionary.name
+  Draft { definition, line } = @draft.take() else return
+  name = copy definition.dictionary.name
   first = @definitions.get(name) else {
-    @definitions[name] = Frozen.of(draft)
+    @definitions[name] = Frozen.of(definition)
     return
   }
 
-  if first.dictionary.first_difference(draft.dictionary) is some(channel) {
+  if first.dictionary.first_difference(definition.dictionary) is some(channel) {
     fail BadLine {
-      line: @draft_line,
+      line,
       message: "dictionary {name} is already defined, and this definition differs at channel {channel}",
     }
   }
