@@ -1,7 +1,9 @@
 // Cuts an interval out of a log.
 import ./intervals { Interval }
-import ./records { Log, Record, Snapshot, is_in_order, snapshot_at }
-import ./replay { Replay, same_records_are_due }
+import ./records {
+  Log, Record, Snapshot, is_in_order, later_records_are_ignored, same_records_are_due, snapshot_at,
+}
+import ./replay { Replay }
 import ./times { Time }
 
 pub fn cut(log: Log, interval: Interval) -> List<Record> {
@@ -51,10 +53,4 @@ pub fn cut(log: Log, interval: Interval) -> List<Record> {
 
   if to.plus(1us) is some(after) { kept.push(Record { time: after, event: :end }) }
   kept
-}
-
-proof fn later_records_are_ignored(records: [Record], count: Int, time: Time) {
-  require 0 <= count <= records.size
-  require every i in count..records.size { records[i].time > time }
-  claim snapshot_at(records[..count], time) == snapshot_at(records, time)
 }

@@ -1,5 +1,5 @@
 // Rewrites a log as one full refresh for each record's time.
-import ./records { Log, Record, Snapshot, snapshot_at }
+import ./records { Log, Record, Snapshot, nothing_happens_between, snapshot_at }
 import ./replay { Replay }
 import ./times { Time }
 
@@ -61,9 +61,4 @@ pub fn Expansion.next(edit self) -> Record? {
 
   @given = proof_only(@given + [record])
   record
-}
-
-proof fn nothing_happens_between(records: [Record], first: Time, last: Time) {
-  require every record in records { (record.time <= first) == (record.time <= last) }
-  claim snapshot_at(records, first) == snapshot_at(records, last)
 }

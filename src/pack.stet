@@ -1,5 +1,7 @@
 // Rewrites a log so that it lists a channel only when its value changes.
-import ./records { Event, Log, Record, Snapshot, applied, is_in_order, snapshot_at }
+import ./records {
+  Event, Log, Record, Snapshot, all_applied, all_are_due, applied, is_in_order, snapshot_at,
+}
 import ./times { Time }
 
 pub fn pack(log: Log) -> List<Record> {
@@ -100,18 +102,8 @@ fn following(take snapshot: Snapshot, record: Record) -> Snapshot {
   snapshot
 }
 
-spec fn all_applied(start: Snapshot, steps: [Record]) -> Snapshot {
-  last = steps.last() else return start
-  applied(all_applied(start, steps[..steps.size - 1]), last)
-}
-
 proof fn applied_in_turn(start: Snapshot, first: [Record], second: [Record]) {
   claim all_applied(start, first + second) == all_applied(all_applied(start, first), second)
-}
-
-proof fn all_are_due(steps: [Record], time: Time) {
-  require every step in steps { step.time <= time }
-  claim snapshot_at(steps, time) == all_applied(Snapshot {}, steps)
 }
 
 proof fn appended_at_once(earlier: [Record], steps: [Record], at: Time, time: Time) {

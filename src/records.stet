@@ -1,5 +1,7 @@
 // What a log holds, and what it means. The spec functions here define the snapshot at each time,
 // and the other modules' claims are stated in terms of them.
+part proofs/records
+
 import ./dictionaries { Dictionary }
 import ./times { Time }
 
@@ -59,6 +61,12 @@ pub spec fn applied(before: Snapshot, record: Record) -> Snapshot {
     }
     :end => Snapshot {}
   }
+}
+
+// What these records make of a snapshot, one after another, whatever their times.
+pub spec fn all_applied(start: Snapshot, steps: [Record]) -> Snapshot {
+  last = steps.last() else return start
+  applied(all_applied(start, steps[..steps.size - 1]), last)
 }
 
 // The snapshot at a time is what's left by all the records up to and including that time.

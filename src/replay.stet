@@ -1,5 +1,5 @@
 // Plays a log forward, and stops at the times that are asked for.
-import ./records { Log, Record, Snapshot, is_in_order, snapshot_at }
+import ./records { Log, Record, Snapshot, is_in_order, same_records_are_due, snapshot_at }
 import ./times { Time }
 
 pub type Replay {
@@ -63,15 +63,4 @@ fn play(records: [Record], start: Size, time: Time, edit snapshot: Snapshot) -> 
 
   proof same_records_are_due(records, next, time, time)
   next
-}
-
-// If just the first `count` records are due at `time`, they give its snapshot at any later time.
-pub proof fn same_records_are_due(records: [Record], count: Int, time: Time, later: Time) {
-  require 0 <= count <= records.size and time <= later
-  require every i in 0..records.size { (i < count) == (records[i].time <= time) }
-  claim snapshot_at(records, time) == snapshot_at(records[..count], later)
-
-  if records.size > 0 {
-    same_records_are_due(records[..records.size - 1], min(count, records.size - 1), time, later)
-  }
 }
