@@ -1,5 +1,7 @@
 // Exact decimal numbers. Each dictionary chooses its own number of places, so the built-in Decimal,
 // whose places are fixed in its type, doesn't fit.
+part proofs/exact
+
 import big
 
 // The number is `units` divided by 10 to the power of `places`.
@@ -8,13 +10,6 @@ pub type Number { units: big.Integer, pub readonly places: Size }
 // The number times 10 to the power of `places`, which is at least its own.
 pub spec fn Number.shifted(self, places: Int) -> Int {
   @units.value() * 10.power(max(places - @places, 0))
-}
-
-pub proof fn shifts_add_up(number: Number, places: Int, more: Int) {
-  require number.places <= places <= more
-  claim number.shifted(more) == number.shifted(places) * 10.power(more - places)
-
-  power_of_sum(10, places - number.places, more - places)
 }
 
 // Whether the text is `units` in decimal, with a point before its last `places` digits.
@@ -58,27 +53,6 @@ pub Number is Shown {
     proof point_is_placed(@units.value(), @places, padded, digits)
     if @units.negative { "-{digits}" } else { digits }
   }
-}
-
-proof fn one_char_each(ascii: [u8]) {
-  require every byte in ascii { byte < 128 }
-  claim ascii.char_count() == ascii.size
-}
-
-proof fn point_is_placed(units: Int, places: Int, padded: [u8], digits: [u8]) {
-  require places >= 0, padded == zero_padded(units.abs(), places + 1)
-  require digits
-    == if places == 0 {
-      padded
-    } else {
-      padded[..padded.size - places] + "." + padded[padded.size - places..]
-    }
-
-  claim spells(if units < 0 { "-" + digits } else { digits }, units, places)
-
-  width = places + 1 + Int(units < 0)
-  int_reads_back(units, width)
-  prove zero_padded(units, width) == if units < 0 { "-" + padded } else { padded }
 }
 
 pub fn Number.times(self, factor: Int) -> Number {

@@ -1,4 +1,6 @@
 // Rewrites a log so that it lists a channel only when its value changes.
+part proofs/pack
+
 import ./records {
   Event, Log, Record, Snapshot, all_applied, all_are_due, applied, is_in_order, snapshot_at,
 }
@@ -100,18 +102,4 @@ fn following(take snapshot: Snapshot, record: Record) -> Snapshot {
 
   snapshot.apply(record)
   snapshot
-}
-
-proof fn applied_in_turn(start: Snapshot, first: [Record], second: [Record]) {
-  claim all_applied(start, first + second) == all_applied(all_applied(start, first), second)
-}
-
-proof fn appended_at_once(earlier: [Record], steps: [Record], at: Time, time: Time) {
-  require every step in steps { step.time == at }
-  claim snapshot_at(earlier + steps, time)
-    == if at <= time {
-      all_applied(snapshot_at(earlier, time), steps)
-    } else {
-      snapshot_at(earlier, time)
-    }
 }

@@ -1,4 +1,6 @@
 // Chooses the times of a table's rows, and gives the snapshot at each.
+part proofs/schedule
+
 import ./intervals { Bounds }
 import ./records { Log, Record, Snapshot, snapshot_at }
 import ./replay { Replay }
@@ -111,9 +113,4 @@ pub fn Schedule.latest_requested(self) -> Time? {
     :regular(_, bounds) => bounds.to
     :each_record(_) => none
   }
-}
-
-proof fn multiples_are_apart(low: Int, high: Int, step: Int) {
-  require 0 <= low < high, step > 0, low % step == 0, high % step == 0
-  claim high >= low + step
 }
