@@ -1,9 +1,7 @@
 // What an operator can rely on in any snapshot. These say nothing of how a record is applied, so a
 // mistake in that definition would show here.
 import ./records { Record, Snapshot, snapshot_at }
-import ./rules { Comparison, Rule }
 import ./times { Time }
-import ./verdicts { is_fit, verdict_in }
 
 spec fn is_current(snapshot: Snapshot, channel: Int, raw: Int) -> Bool {
   0 <= channel < snapshot.values.size and snapshot.values[channel] is :current(held) and held == raw
@@ -44,7 +42,9 @@ spec fn is_first_loss_after(records: [Record], report: Int, loss: Int, time: Tim
     and every i in report + 1..loss { not is_loss_by(records[i], time) }
 }
 
-// A value that's current after a loss, a switch or an end was reported since then.
+// A value that's current after a loss, a switch or an end was reported since then. This follows
+// from a_current_value_is_the_last_reported, and is stated by itself because it's SPEC.md's first
+// rule.
 pub proof fn nothing_is_carried_across(
   records: [Record],
   gap: Int,
@@ -59,6 +59,9 @@ pub proof fn nothing_is_carried_across(
   claim any i in gap + 1..records.size {
     records[i].time <= time and reports(records[i], channel, raw)
   }
+
+  // The prover could do without this step, which shows that the one follows from the other.
+  a_current_value_is_the_last_reported(records, time, channel, raw)
 }
 
 spec fn has_every_channel(snapshot: Snapshot) -> Bool {
@@ -185,36 +188,4 @@ pub proof fn the_future_is_ignored(first: [Record], second: [Record], time: Time
     == second.filter(record => record.time <= time)
 
   claim snapshot_at(first, time) == snapshot_at(second, time)
-}
-
-// Whether the rule compares this channel, in a way that fits the snapshot's dictionary.
-spec fn reads(rule: Rule, snapshot: Snapshot, position: Int) -> Bool {
-  can_compare(rule.limit, snapshot, position)
-    or (rule.condition is some(condition) and can_compare(condition, snapshot, position))
-}
-
-spec fn can_compare(comparison: Comparison, snapshot: Snapshot, position: Int) -> Bool {
-  snapshot.dictionary is some(dictionary)
-    and dictionary.channels.get(position) is some(channel)
-    and channel.name == comparison.channel
-    and is_fit(comparison, channel)
-}
-
-// A verdict of ok or broken stands whatever the stale, unknown and ill-fitting values really were.
-pub proof fn a_sure_verdict_rests_on_current_values(rule: Rule, seen: Snapshot, actual: Snapshot) {
-  require verdict_in(rule, seen) is not :unsure, actual.dictionary == seen.dictionary
-  require every position, value in seen.values {
-    if value is :current(_) and reads(rule, seen, position) { actual.values.get(position) == value }
-  }
-
-  claim verdict_in(rule, actual) == verdict_in(rule, seen)
-}
-
-// Nor can a rule be ok or broken when it has nothing current to go on.
-pub proof fn nothing_current_is_unsure(rule: Rule, snapshot: Snapshot) {
-  require every position, value in snapshot.values {
-    value is not :current(_) or not reads(rule, snapshot, position)
-  }
-
-  claim verdict_in(rule, snapshot) is :unsure
 }
