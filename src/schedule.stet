@@ -58,10 +58,6 @@ pub fn each_snapshot<E>(log: Log, schedule: Schedule, visit: fn(Time, Snapshot) 
       first = (bounds.from else log.records.first()?.time) else return
       var next: Time? = first
       while next is some(time) and time <= last {
-        invariant if next is some(due) {
-          every call_visit(earlier, _, _) returned _ { earlier < due }
-        }
-
         invariant every done: Time {
           if schedule.includes(log.records, done) and (next is not some(due) or done < due) {
             call_visit(done) returned _

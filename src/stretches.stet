@@ -89,6 +89,8 @@ pub fn find(log: Log, rule: Rule, from: Time, to: Time) -> List<Stretch> {
     }
 
     invariant every stretch in stretches { stretch.has_its_verdict(log.records, rule) }
+
+    // This holds of the last stretch too, although the next piece may still extend it.
     invariant every stretch in stretches { stretch.has_its_worst(log.records, rule) }
     invariant if stretches.last() is some(open) {
       are_whole(stretches, from, open.last) and Int(replay.time) == Int(open.last) + 1

@@ -25,8 +25,10 @@ pub proof fn same_records_are_due(records: [Record], count: Int, time: Time, lat
   require every i in 0..records.size { (i < count) == (records[i].time <= time) }
   claim snapshot_at(records, time) == snapshot_at(records[..count], later)
 
-  // This is the two lemmas above, in turn.
+  // First drop the records that aren't due.
   later_records_are_ignored(records, count, time)
+
+  // All those that are left are due at both times.
   nothing_happens_between(records[..count], time, later)
 }
 
